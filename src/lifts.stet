@@ -1,0 +1,35 @@
+// What a console records about a lift, and the line of text that stands for it.
+import bytes { Bytes }
+import time
+
+// A name has to fit in one field of one line, and be safe to show on a terminal.
+pub type CraneName = Text where is_crane_name(it)
+
+fn is_crane_name(name: Str) -> Bool {
+  not name.is_empty() and name.chars.all(c => c != ',' and not c.is_unsafe_to_print())
+}
+
+pub data Lift { crane: CraneName, load_kg: u64, at: Moment }
+
+pub Lift is Bytes { is_saved = true }
+
+pub table InvalidLift | message: LogLine {
+  not_utf8            | "it isn't UTF-8"
+  wrong_fields        | "expected CRANE,KILOGRAMS,TIME"
+  bad_crane           | "the crane's name is empty or has a control character"
+  bad_load            | "the load isn't a whole number of kilograms"
+  bad_time            | "the time isn't like 2027-01-06T08:30:00Z"
+}
+
+// Reads a line such as "Tower 1,2500,2027-01-06T08:30:00Z".
+pub fn Lift.parse(line: [u8]) -> Lift {
+  text = line.utf8() else fail InvalidLift.not_utf8
+  [crane, load, at] = text.split(',').list() else fail InvalidLift.wrong_fields
+  Lift {
+    crane: CraneName.of(copy crane.trim()) else fail InvalidLift.bad_crane,
+    load_kg: load.trim().to_u64() else fail InvalidLift.bad_load,
+    at: time.parse(at.trim()) else fail InvalidLift.bad_time,
+  }
+}
+
+pub fn Lift.line(self) -> Text { "{@crane},{@load_kg},{time.format(@at)}" }

@@ -1,0 +1,40 @@
+test "a line gives the crane, the load and the time" {
+  expect Lift.parse("Tower 1,2500,1970-01-01T00:01:00Z")
+    == Lift { crane: "Tower 1", load_kg: 2500, at: Moment.from_seconds(60) }
+}
+
+test "a lift is shown in UTC, without the spaces around its fields" {
+  expect Lift.parse(" Kran Süd , 0 , 2027-01-06T09:30:00+01:00 ").line()
+    == "Kran Süd,0,2027-01-06T08:30:00.000Z"
+}
+
+test "each mistake in a line is named" {
+  expect Lift.parse([0xff]) fails :not_utf8
+  expect Lift.parse(each("", "T1,5", "T1,2,500,2027-01-06T08:30:00Z")) fails :wrong_fields
+  expect Lift.parse("{each("", " ", "T\t1", "T\u{1b}[2J")},5,2027-01-06T08:30:00Z") fails :bad_crane
+}
+
+test "a load is a whole number that isn't negative" {
+  load = each("", "-5", "2.5", "5kg", "18446744073709551616")
+  expect Lift.parse("T1,{load},2027-01-06T08:30:00Z") fails :bad_load
+}
+
+test "a time has to exist, and say which zone it's in" {
+  at = each("", "noon", "2027-02-30T08:30:00Z", "2027-01-06T08:30:00")
+  expect Lift.parse("T1,5,{at}") fails :bad_time
+}
+
+test "a lift that was read shows as a line that reads the same" (
+  crane: Text,
+  load_kg: u64,
+  seconds: u32,
+) {
+  line = "{crane},{load_kg},{Moment.from_seconds(seconds)}"
+  lift = Lift.parse(line) catch e {
+    expect e is :wrong_fields | :bad_crane
+    return
+  }
+
+  expect lift.load_kg == load_kg and lift.at.seconds() == seconds
+  expect Lift.parse(lift.line()) == lift
+}
