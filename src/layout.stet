@@ -1,0 +1,99 @@
+// The bytes of a log file. Numbers are little-endian, and checksums are CRC-32C.
+//
+//     0      mark slot 0   "LIFTLOG1", offset u64, lift count u64, checksum u32
+//     4096   mark slot 1   the same
+//     8192   batches, back to back, each with
+//              a header    lifts before it u64, body size u64, body checksum u32, checksum u32
+//              a body      its lifts, in Stet's binary format
+//
+// A mark says how far the file is known to have been synced. It's what tells damage from an
+// unfinished tail, since the two look alike. Marks are written to the slots in turn, and each slot
+// has a disk block to itself, so a torn write spoils at most one.
+must only panic explicitly
+
+import bytes
+import crc
+import ./lifts { Lift }
+
+const magic: Str = "LIFTLOG1"
+const block_size = 4096
+const checksum_size = 4
+pub const mark_size = 28
+pub const header_size = 24
+pub const first_batch_offset = 2 * block_size
+
+// A place between two batches, with the number of lifts that come before it.
+pub data Boundary { offset: Size, lift_count: Size }
+
+pub const start = Boundary { offset: first_batch_offset, lift_count: 0 }
+
+pub table Slot | offset: Size {
+  first        | 0
+  second       | block_size
+}
+
+pub fn Slot.other(self) -> Slot {
+  if self is :first { :second } else { :first }
+}
+
+pub data Header { lifts_before: Size, body_size: Size, body_checksum: u32 }
+
+fn with_checksum(take fields: List<u8>) -> List<u8> {
+  fields.put_le32(crc.crc32c(0, fields))
+  fields
+}
+
+fn is_intact(record: [u8]) -> Bool {
+  require record.size >= checksum_size
+
+  end = record.size - checksum_size
+  record.load_le32(end) == crc.crc32c(0, record[..end])
+}
+
+pub fn encode_mark(synced: Boundary) -> List<u8> {
+  var fields = copy magic.bytes
+  fields.put_le64(u64(synced.offset))
+  fields.put_le64(u64(synced.lift_count))
+  with_checksum(fields)
+}
+
+pub fn decode_mark(mark: [u8]) -> Boundary? {
+  if mark.size != mark_size or not mark.starts_with(magic) or not is_intact(mark) { return none }
+  Boundary { offset: try Size.of(mark.load_le64(8)), lift_count: try Size.of(mark.load_le64(16)) }
+}
+
+// Returns the whole of a log that has no lifts yet.
+pub fn empty_log() -> List<u8> {
+  var block = encode_mark(start)
+  block.grow_to(block_size, 0)
+  block + block
+}
+
+pub fn encode_batch(lifts_before: Size, lifts: List<Lift>) -> List<u8> {
+  body = bytes.encode(lifts)
+  encode_header(Header { lifts_before, body_size: body.size, body_checksum: crc.crc32c(0, body) })
+    + body
+}
+
+fn encode_header(header: Header) -> List<u8> {
+  var fields = List<u8>()
+  fields.put_le64(u64(header.lifts_before))
+  fields.put_le64(u64(header.body_size))
+  fields.put_le32(header.body_checksum)
+  with_checksum(fields)
+}
+
+// The header has a checksum of its own, so a damaged size is never used to read a body.
+pub fn decode_header(header: [u8]) -> Header? {
+  if header.size != header_size or not is_intact(header) { return none }
+  Header {
+    lifts_before: try Size.of(header.load_le64(0)),
+    body_size: try Size.of(header.load_le64(8)),
+    body_checksum: header.load_le32(16),
+  }
+}
+
+pub fn decode_body(header: Header, body: [u8]) -> List<Lift>? {
+  if crc.crc32c(0, body) != header.body_checksum { return none }
+  bytes.try_decode<List<Lift>>(body)
+}
