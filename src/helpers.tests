@@ -1,0 +1,39 @@
+// Sample lifts and logs, for the other tests.
+import ./layout { Boundary }
+import ./lifts { Lift }
+
+// Returns a lift that's different for each number.
+pub fn lift(number: Size) -> Lift {
+  Lift { crane: "T{number % 3}", load_kg: u64(number), at: Moment.from_seconds(1_800_000_000) }
+}
+
+// Returns the lifts `first` to `last`.
+pub fn lift_range(first: Size, last: Size) -> List<Lift> {
+  List.filled_by(last - first + 1, index => lift(first + index))
+}
+
+// A log file in which lift n is at position n. `boundaries[n]` is the end of its nth batch.
+pub data SampleLog { bytes: List<u8>, boundaries: List<Boundary> }
+
+// Returns a log with batches of these sizes, of which the first `marked` have had their marks
+// written.
+pub fn sample_log(batch_sizes: [Size], marked: Size) -> SampleLog {
+  var bytes = layout.empty_log(), boundaries: List<Boundary> = [layout.start], lift_count = 0
+  for index, size in batch_sizes {
+    bytes.extend(layout.encode_batch(lift_count, lift_range(lift_count + 1, lift_count + size)))
+    lift_count += size
+    end = Boundary { offset: bytes.size, lift_count }
+    boundaries.push(end)
+    if index < marked {
+      slot = layout.Slot.all[(index + 1) % 2]
+      bytes[slot.offset..slot.offset + layout.mark_size].copy_from(layout.encode_mark(end))
+    }
+  }
+
+  SampleLog { bytes, boundaries }
+}
+
+pub fn with_byte_changed(take bytes: List<u8>, offset: Int) -> List<u8> {
+  bytes[offset] ^= 0x10
+  bytes
+}

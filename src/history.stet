@@ -1,0 +1,106 @@
+// Reads a log file without changing it, and tells damage from an unfinished tail.
+must only panic explicitly
+
+import io
+import ./layout { Boundary, Slot }
+import ./lifts { Lift }
+
+// A lift's place in the log. The first is at 1.
+pub type Position = Int where it >= 1
+
+pub table Problem | message: LogLine {
+  no_mark         | "neither of its marks can be read, or it isn't a lift log"
+  cut_short       | "the file ends too soon"
+  bad_header      | "a batch's header is corrupt"
+  bad_body        | "a batch's lifts are corrupt"
+  misplaced       | "a batch doesn't follow from the one before it"
+  wrong_mark      | "the batches don't add up to the mark"
+}
+
+// Confirmed history can't be read. Everything before `at` is intact.
+pub data Damage { at: Boundary, problem: Problem }
+
+pub Damage is Shown {
+  fn text(self) -> LogLine {
+    "the log is damaged after position {@at.lift_count} (byte {@at.offset}): {@problem.message}"
+  }
+}
+
+pub data Marks {
+  synced: Boundary,      // the later of the two marks
+  spare: Slot,           // the slot that can be overwritten without losing that one
+  has_unreadable: Bool,  // whether the spare slot is torn or damaged
+}
+
+fn read_mark(file: io.File, slot: Slot) -> Boundary? {
+  layout.decode_mark(try file.read_exact(slot.offset, layout.mark_size))
+}
+
+pub fn read_marks(file: io.File) -> Marks {
+  match (read_mark(file, :first), read_mark(file, :second)) {
+    (some(first), some(second)) if first.offset >= second.offset => Marks {
+      synced: first,
+      spare: :second,
+      has_unreadable: false,
+    }
+    (some(first), none) => Marks { synced: first, spare: :second, has_unreadable: true }
+    (first, some(second)) => Marks { synced: second, spare: :first, has_unreadable: first is none }
+    (none, none) => fail Damage { at: Boundary { offset: 0, lift_count: 0 }, problem: :no_mark }
+  }
+}
+
+// Reads the batch at `at`, and moves `at` past it. After a failure, `input` is just past whichever
+// part of the batch was wrong.
+fn read_batch(edit input: io.Reader, edit at: Boundary, file_size: Size) -> List<Lift> {
+  if input.fill(layout.header_size) < layout.header_size { fail Problem.cut_short }
+  header = layout.decode_header(input.buffered()[..layout.header_size]) else fail Problem.bad_header
+  if header.lifts_before != at.lift_count { fail Problem.misplaced }
+  input.skip(layout.header_size)
+
+  end = at.offset + layout.header_size + header.body_size
+  if end > file_size or input.fill(header.body_size) < header.body_size { fail Problem.cut_short }
+  body = layout.decode_body(header, input.buffered()[..header.body_size])
+  input.skip(header.body_size)
+  lifts = body else fail Problem.bad_body
+
+  lift_count = Size.of(at.lift_count + lifts.size) else fail Problem.misplaced
+  at = Boundary { offset: end, lift_count }
+  lifts
+}
+
+// Passes each lift up to the mark `synced` to `visit`, in order. All of that was confirmed, so
+// anything wrong with it is `Damage`. No lift of a damaged batch is passed on, nor any after it.
+pub fn read_confirmed(file: io.File, synced: Boundary, visit: fn(Position, Lift)) {
+  file_size = file.size()
+  if file_size < layout.start.offset {
+    fail Damage { at: Boundary { offset: file_size, lift_count: 0 }, problem: :cut_short }
+  }
+
+  var at = layout.start, input = file.reader(at: at.offset)
+  while at.offset < synced.offset {
+    lifts_before = at.lift_count
+    lifts = read_batch(edit input, edit at, file_size) catch Problem(problem) {
+      fail Damage { at, problem }
+    }
+
+    for index, lift in lifts { visit(lifts_before + index + 1, lift) }
+  }
+
+  if at != synced { fail Damage { at, problem: :wrong_mark } }
+}
+
+// Returns the end of the last whole batch after the mark `synced`, or `synced` if there's none.
+// Such a batch may have been confirmed, since a power cut can lose the newest mark.
+pub fn end_of_whole_batches(file: io.File, synced: Boundary) -> Boundary {
+  file_size = file.size()
+  var at = synced, input = file.reader(at: at.offset)
+  while at.offset < file_size {
+    _ = read_batch(edit input, edit at, file_size) catch Problem(problem) {
+      // Nothing is written after a batch until it has been synced, so only the last can be torn.
+      if problem is :bad_body and input.position() < file_size { fail Damage { at, problem } }
+      return at
+    }
+  }
+
+  at
+}
