@@ -1,0 +1,59 @@
+// Brings a log back to a state in which it's safe to add to: every byte is in a whole batch, is on
+// the disk, and is covered by a mark. It can be killed at any step and run again.
+must only panic explicitly
+
+import io
+import ./history
+import ./layout { Boundary, Slot }
+
+pub data Report {
+  lift_count: Size,       // the lifts that the log now has
+  unmarked_lifts: Size,   // how many of those were in whole batches after the mark
+  dropped_bytes: Size,    // the size of the unfinished tail
+  has_mended_mark: Bool,  // whether one of the two marks was unreadable
+}
+
+pub data Recovered { file: io.File, end: Boundary, spare: Slot, report: Report }
+
+// The caller has to keep other writers out. If this finds `Damage`, it has changed nothing.
+pub fn recover(path: Path) -> Recovered {
+  var file = io.open_to_write(path, create: false)
+  marks = history.read_marks(file)
+  history.read_confirmed(file, marks.synced, (_, _) => {})
+  found_size = file.size()
+
+  var end = history.end_of_whole_batches(file, marks.synced)
+  if end != marks.synced {
+    file = replace_with_copy(file, path, end.offset)
+
+    // The system may have forgotten unsynced bytes while they were copied, so look again.
+    end = history.end_of_whole_batches(file, marks.synced)
+  }
+
+  // An earlier run may have been killed after it made the file, and before it synced the name.
+  io.sync_parent(path)
+
+  // This sync also saves the newer mark, before the other is overwritten.
+  file.resize(end.offset)
+  file.sync()
+  file.write_at(marks.spare.offset, layout.encode_mark(end))
+  file.sync()
+
+  report = Report {
+    lift_count: end.lift_count,
+    unmarked_lifts: end.lift_count - marks.synced.lift_count,
+    dropped_bytes: found_size - end.offset,
+    has_mended_mark: marks.has_unreadable,
+  }
+
+  Recovered { file, end, spare: marks.spare.other(), report }
+}
+
+// A whole batch after the mark may have been confirmed, so it can't be cut off, even for a moment.
+// But it may also be one whose sync failed. That reads back from memory though it isn't on the
+// disk, and neither another sync nor writing it again would put it there. Only a new file is safe
+// in both cases.
+fn replace_with_copy(file: io.File, path: Path, size: Size) -> io.File {
+  io.save_with(path, add => file.read_with(max_bytes: size, add))
+  io.open_to_write(path, create: false)
+}

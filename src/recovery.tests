@@ -1,0 +1,83 @@
+import system { FakeDisk }
+import ./helpers { sample_log, with_byte_changed }
+import ./history { Damage }
+
+with Fs, Disk, FileInfo, FileControl = FakeDisk.new()
+
+fn report_of(lift_count: Size) -> Report {
+  Report { lift_count, unmarked_lifts: 0, dropped_bytes: 0, has_mended_mark: false }
+}
+
+fn batches_in(log: [u8]) -> [u8] { log[layout.start.offset..] }
+
+// Checks that the file has just the batches of `expected`, marked, and that a power cut keeps them.
+fn expect_settled(expected: helpers.SampleLog) {
+  Disk.restart(0)
+  expect batches_in(io.read("log")) == batches_in(expected.bytes)
+  marks = history.read_marks(io.open("log"))
+  expect marks.synced == expected.boundaries.last() and not marks.has_unreadable
+}
+
+test "a sound log keeps its lifts" {
+  log = sample_log([2, 1], marked: 2)
+  io.save("log", log.bytes)
+  expect recover("log").report == report_of(3)
+  expect_settled(log)
+}
+
+test "an unfinished tail is dropped" {
+  log = sample_log([2, 3], marked: 1)
+  torn_size = each(1, layout.header_size, layout.header_size + 5)
+  io.save("log", log.bytes[..log.boundaries[1].offset + torn_size])
+  expect recover("log").report == Report { ..report_of(2), dropped_bytes: torn_size }
+  expect_settled(sample_log([2], marked: 1))
+}
+
+test "a whole batch whose mark was lost is kept" {
+  log = sample_log([2, 3], marked: 1)
+  io.save("log", log.bytes + [7, 7, 7])
+  expect recover("log").report == Report { ..report_of(5), unmarked_lifts: 3, dropped_bytes: 3 }
+  expect_settled(log)
+}
+
+test "a batch whose sync failed isn't marked until it's really on the disk" {
+  log = sample_log([2, 600], marked: 1)
+  synced_size = log.boundaries[1].offset
+  io.save("log", log.bytes[..synced_size])
+  file = io.open_to_write("log")
+  file.add(log.bytes[synced_size..])
+  Disk.failing_syncs = 1
+  expect file.sync() fails _
+  expect Disk.has_lost_writes()
+
+  expect recover("log").report.lift_count == 602
+  expect_settled(log)
+}
+
+test "an unreadable mark is written again" {
+  log = sample_log([2, 1], marked: 2)
+  io.save("log", with_byte_changed(log.bytes, each(Slot.all).offset))
+  expect recover("log").report is Report { lift_count: 3, has_mended_mark: true, .. }
+  expect_settled(log)
+}
+
+test "a damaged log is reported and left as it is" {
+  log = sample_log([2, 1, 1], marked: 2)
+  at = log.boundaries[each(0, 1)]
+  damaged = with_byte_changed(log.bytes, at.offset)
+  io.save("log", damaged)
+  expect recover("log") fails Damage(damage) and damage == Damage { at, problem: :bad_header }
+  expect io.read("log") == damaged
+}
+
+test "a power cut at any step of recovery loses nothing" {
+  log = sample_log([2, 3], marked: each(1, 2))
+  io.save("log", log.bytes + [7, 7, 7])
+  Disk.garbles_torn_writes = true
+  Disk.power_loss_after = each(0..14)
+  _ = recover("log") catch io.Error(_) {}
+  Disk.restart(each(0..8))
+
+  expect recover("log").report.lift_count == 5
+  expect_settled(log)
+}
