@@ -1,5 +1,6 @@
 // Sample lifts and logs, for the other tests.
 import ./layout { Boundary }
+import ./lift_log { LiftLog }
 import ./lifts { Lift }
 
 // Returns a lift that's different for each number.
@@ -36,4 +37,25 @@ pub fn sample_log(batch_sizes: [Size], marked: Size) -> SampleLog {
 pub fn with_byte_changed(take bytes: List<u8>, offset: Int) -> List<u8> {
   bytes[offset] ^= 0x10
   bytes
+}
+
+pub fn new_log() -> LiftLog {
+  lift_log.create_if_missing("site")
+  LiftLog.open("site")
+}
+
+// Returns the confirmed lifts of the log that `new_log` made, and checks their positions.
+pub fn confirmed_lifts() -> List<Lift> {
+  var found = List<Lift>()
+  _ = lift_log.read("site", (position, lift) => {
+    found.push(lift)
+    expect position == found.size
+  })
+
+  found
+}
+
+pub fn recovered_lifts() -> List<Lift> {
+  LiftLog.open("site").close()
+  confirmed_lifts()
 }

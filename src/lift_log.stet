@@ -1,0 +1,98 @@
+// A log that's open for writing, and commits one batch at a time. It lives in a folder of its own,
+// which is what gets locked, since recovery may replace the file.
+must only panic explicitly
+
+import io
+import system
+import ./history { Position }
+import ./layout { Boundary, Slot }
+import ./lifts { Lift }
+import ./recovery
+
+// Why a batch wasn't confirmed.
+pub type CommitError =
+  | not_saved(io.Error)  // The disk failed, and the batch has been cut off again.
+  | in_doubt(io.Error)   // The disk failed, and recovery may keep all of the batch or none.
+  | blocked              // An earlier batch failed, so this one wasn't written.
+
+pub CommitError is Shown {
+  fn text(self) -> LogLine {
+    match self {
+      :not_saved(cause) => "not saved: {cause}"
+      :in_doubt(cause) => "not confirmed, but may have been saved: {cause}"
+      :blocked => "not saved: the log is blocked until recovery has run"
+    }
+  }
+}
+
+pub type LiftLog {
+  lock: io.Lock,
+  file: io.File,
+  spare: Slot,
+  pub readonly end: Boundary,
+  pub readonly is_blocked: Bool = false,
+  pub readonly recovery: recovery.Report,
+}
+
+pub fn file_in(folder: Path) -> Path { "{folder}/lifts.log" }
+
+// Makes an empty log, unless the folder has one already.
+pub fn create_if_missing(folder: Path) {
+  io.make_folders(folder)
+  if io.exists(file_in(folder)) { return }
+  io.save_new(file_in(folder), layout.empty_log()) catch io.Error { reason: :exists, .. } {}
+}
+
+// Runs recovery, which is the only way to get a log that isn't blocked. Fails with `busy` if the
+// log is already open for writing, here or in another process.
+pub fn LiftLog.open(folder: Path) -> LiftLog {
+  lock = io.lock("{folder}/", wait: 0s)
+  recovery.Recovered { file, end, spare, report } = recovery.recover(file_in(folder))
+  LiftLog { lock, file, spare, end, recovery: report }
+}
+
+// Saves the lifts with one sync, and returns the position of the first. The others follow it.
+pub fn LiftLog.commit(edit self, lifts: List<Lift>) -> Position fails CommitError {
+  if @is_blocked { fail CommitError.blocked }
+  @is_blocked = true  // It stays so unless every step succeeds.
+
+  batch = layout.encode_batch(@end.lift_count, lifts)
+  {
+    @file.write_at(@end.offset, batch)
+    @file.sync()
+  } catch cause {
+    fail if @cut_back() { CommitError.not_saved(cause) } else { CommitError.in_doubt(cause) }
+  }
+
+  // The mark comes after the sync, so that it never covers what a power cut could lose, and before
+  // the answer, so that a kill never leaves a confirmed batch without one. The next batch's sync
+  // saves it. If this write fails, the mark may be there anyway, so the batch has to stay.
+  end = Boundary { offset: @end.offset + batch.size, lift_count: @end.lift_count + lifts.size }
+  @file.write_at(@spare.offset, layout.encode_mark(end)) catch cause {
+    fail CommitError.in_doubt(cause)
+  }
+
+  first = @end.lift_count + 1
+  (@end, @spare, @is_blocked) = (end, @spare.other(), false)
+  first
+}
+
+// Removes a failed batch, and returns whether it's gone for good. This closes the file.
+fn LiftLog.cut_back(self) -> Bool {
+  Disk.truncate_and_reopen(@file.handle, @end.offset) is :ok(_)
+}
+
+// Saves the last batch's mark. Confirmed lifts are safe even if this fails or is never called.
+pub fn LiftLog.close(take self) {
+  if not @is_blocked { @file.sync() }
+}
+
+// Passes each confirmed lift to `visit`, in order, and returns how many bytes follow the last of
+// them. It changes nothing and takes no lock, since what a mark covers is never written again.
+pub fn read(folder: Path, visit: fn(Position, Lift)) -> Size {
+  file = io.open(file_in(folder))
+  synced = history.read_marks(file).synced
+  file_size = file.size()
+  history.read_confirmed(file, synced, visit)
+  file_size - synced.offset
+}

@@ -1,0 +1,155 @@
+import system { FakeDisk }
+import ./helpers { confirmed_lifts, lift, lift_range, new_log, recovered_lifts }
+
+with Fs, Disk, FileInfo, FileControl = FakeDisk.new()
+
+test "positions count up from 1, across batches and restarts" {
+  var log = new_log()
+  expect log.commit(lift_range(1, 2)) == 1
+  expect log.commit(lift_range(3, 5)) == 3
+  log.close()
+
+  var reopened = new_log()
+  expect reopened.commit([lift(6)]) == 6
+  expect confirmed_lifts() == lift_range(1, 6)
+}
+
+test "a log has one writer at a time" {
+  log = new_log()
+  expect LiftLog.open("site") fails io.Error { reason: :busy, .. }
+  log.close()
+  expect recovered_lifts() == []
+}
+
+test "a failed sync fails its batch, and blocks the log until recovery" {
+  var log = new_log()
+  expect log.commit([lift(1)]) == 1
+  Disk.failing_syncs = 1
+  Disk.false_sync_failures = each(0, 1)
+  expect log.commit(lift_range(10, 700)) fails :not_saved(_)
+
+  // The disk works again, but nothing is sent to it.
+  changes = Disk.changes_tried
+  expect log.commit([lift(20)]) fails :blocked
+  log.close()
+  expect Disk.changes_tried == changes
+
+  var recovered = LiftLog.open("site")
+  expect recovered.commit([lift(2)]) == 2
+  Disk.restart(each(0..4))
+  expect recovered_lifts() == lift_range(1, 2)
+}
+
+test "a full disk fails the batch, and loses nothing else" {
+  var log = new_log()
+  expect log.commit([lift(1)]) == 1
+  Fs.free_bytes = 30
+  expect log.commit(lift_range(2, 9)) fails :not_saved(io.Error { reason: :full, .. })
+  expect log.commit([lift(2)]) fails :blocked
+  log.close()
+  expect recovered_lifts() == [lift(1)]
+}
+
+test "a batch that can't be cut off is in doubt" {
+  var log = new_log()
+  Disk.failing_syncs = 1
+  Disk.truncate_and_reopen.answer_next(:failed(:other))
+  expect log.commit(lift_range(1, 2)) fails :in_doubt(_)
+  expect confirmed_lifts() == []
+  log.close()
+
+  expect recovered_lifts() == lift_range(1, 2)
+  Disk.restart(0)
+  expect confirmed_lifts() == lift_range(1, 2)
+}
+
+test "a batch whose mark can't be written is in doubt" {
+  var log = new_log()
+  Fs.failing_changes = [2]
+  expect log.commit(lift_range(1, 2)) fails :in_doubt(_)
+  expect log.commit([lift(3)]) fails :blocked
+  log.close()
+  expect recovered_lifts() == lift_range(1, 2)
+}
+
+test "damage to the last confirmed batch is found after a kill, or a close and a power cut" {
+  var log = new_log()
+  expect log.commit([lift(1)]) == 1
+  if each(true, false) {
+    Disk.kill_process()
+  } else {
+    log.close()
+    Disk.restart(0)
+  }
+
+  path = file_in("site")
+  io.save(path, io.read(path)[..layout.start.offset])
+  expect LiftLog.open("site") fails history.Damage { problem: :cut_short, .. }
+}
+
+// A run of the program, which commits batches of these sizes until its fault, and then ends.
+data Run { batch_sizes: List<BatchSize>, fault: Fault, changes_before: Step, ending: Ending }
+  where batch_sizes.size <= 4
+
+table BatchSize | lifts: Size {
+  single        | 1
+  few           | 3
+  two_blocks    | 400
+}
+
+type Step = Int where 0 <= it <= 24
+type Fault = no_fault | one_error | errors_from_then_on | power_cut
+type Ending = kill | kill_and_forget_cache | power_cut(seed: u8)
+
+// What callers have heard: `confirmed` has to be in the log, and `in_doubt` may follow it.
+data Heard { confirmed: List<Lift> = [], in_doubt: List<Lift> = [], sent: Size = 0 }
+
+fn Heard.check_recovered(edit self) {
+  found = confirmed_lifts()
+  expect found == @confirmed or found == @confirmed + @in_doubt
+  (@confirmed, @in_doubt) = (found, [])
+}
+
+fn play(run: Run, edit heard: Heard) {
+  var log = new_log()
+  heard.check_recovered()
+  for size in run.batch_sizes {
+    batch = lift_range(heard.sent + 1, heard.sent + size.lifts)
+    heard.sent += size.lifts
+    first = log.commit(batch) catch error {
+      if error is :in_doubt(_) { heard.in_doubt = batch }
+      continue
+    }
+
+    expect first == heard.confirmed.size + 1
+    heard.confirmed.extend(batch)
+  }
+}
+
+test "through any series of faults, the log has just what callers were told" (runs: List<Run>) {
+  Disk.garbles_torn_writes = true
+  var heard = Heard {}
+  for run in runs {
+    match run.fault {
+      :no_fault => {}
+      :one_error => Fs.failing_changes = [run.changes_before]
+      :errors_from_then_on => Fs.failing_changes = [run.changes_before, 0, 0, 0, 0]
+      :power_cut => Disk.power_loss_after = run.changes_before
+    }
+
+    play(run, edit heard) catch io.Error(_) { expect run.fault is not :no_fault }
+    Fs.failing_changes = []
+    if run.fault is :power_cut { Disk.restart(run.changes_before) }
+    match run.ending {
+      :kill => Disk.kill_process()
+      :kill_and_forget_cache => {
+        Disk.kill_process()
+        Disk.drop_cache()
+      }
+      :power_cut(seed) => Disk.restart(seed)
+    }
+  }
+
+  new_log().close()
+  heard.check_recovered()
+}
