@@ -1,0 +1,42 @@
+// Lets many tasks commit lifts at once. One task owns the log, and each of its batches is all the
+// lifts that arrived during the last sync. There's no timer, so a lone lift isn't held up, and
+// batches grow by themselves when the disk is slow.
+must only panic explicitly
+
+import tasks
+import server/mailbox
+import ./history { Position }
+import ./lift_log { CommitError, LiftLog }
+import ./lifts { Lift }
+
+pub type Answer =
+  | confirmed(Position)
+  | failed(CommitError)
+  | stopped_waiting  // The caller was canceled or ran out of time. The lift may still be saved.
+
+shared port Commits = mailbox.Mailbox<Lift, Answer>
+
+// Calls `writers` with a function that commits a lift and waits for its answer. Any task that
+// `writers` starts may call it.
+pub fn run<R: Owned, E>(
+  edit log: LiftLog,
+  writers: fn(concurrent fn(take Lift) -> Answer) -> R fails E,
+) -> R fails E {
+  with Commits = mailbox.new() {
+    tasks.cancel_when_with(
+      edit log,
+      () => writers(lift => mailbox.call(Commits, lift) catch _ { :stopped_waiting }),
+      owned => mailbox.serve_batches(Commits, Size.largest(), batch => answer(edit owned, batch)),
+    )
+  }
+}
+
+// Commits the batch, and returns each caller's answer.
+fn answer(edit log: LiftLog, batch: [Lift]) -> List<Answer> {
+  // A cancel mustn't interrupt the sync, which would block a log that has nothing wrong with it.
+  first = tasks.uncanceled(forever, () => log.commit(copy batch)) catch error {
+    return List.filled(batch.size, Answer.failed(error))
+  }
+
+  List.filled_by(batch.size, index => Answer.confirmed(first + index))
+}

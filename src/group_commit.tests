@@ -1,0 +1,92 @@
+import io
+import sim
+import system { FakeDisk }
+import ./helpers { confirmed_lifts, lift, new_log, recovered_lifts }
+
+with Fs, Disk, FileInfo, FileControl = FakeDisk.new()
+
+// Has each writer commit its lifts one after another, and returns every lift with its answer.
+fn write_together(edit log: LiftLog, writers: Size, lifts_each: Size) -> List<(Lift, Answer)> {
+  by_writer = run(edit log, commit => tasks.map_index(writers, writer => {
+    List.filled_by(lifts_each, turn => {
+      own = lift(writer * lifts_each + turn)
+      (own, commit(own))
+    })
+  }))
+
+  by_writer.flat_map(answers => copy answers)
+}
+
+fn expect_answers_match(answers: [(Lift, Answer)], saved: [Lift]) {
+  for (own, heard) in answers {
+    match heard {
+      :confirmed(position) => expect saved.get(position - 1) == own
+      :failed(:not_saved(_) | :blocked) => expect not saved.has(own)
+      :failed(:in_doubt(_)) | :stopped_waiting => {}
+    }
+  }
+
+  for found in saved { expect saved.count(other => other == found) == 1 }
+}
+
+test "writers that wait at the same time share a sync" {
+  var log = new_log()
+  syncs_before = Disk.sync_yielding.calls.size
+  answers = write_together(edit log, writers: 50, lifts_each: 4)
+  expect answers.all(((_, heard)) => heard is :confirmed(_))
+  expect Disk.sync_yielding.calls.size - syncs_before == 4
+  expect_answers_match(answers, confirmed_lifts())
+}
+
+test "a lone writer isn't kept waiting for a batch to fill" {
+  sim.set_max_delay(0ms)
+  var log = new_log()
+  began = Clock.monotonic()
+  expect run(edit log, commit => commit(lift(1))) == :confirmed(1)
+  expect Clock.monotonic() - began == 0ms
+}
+
+test "a failed sync fails everyone in its batch, and everyone after them until recovery" {
+  var log = new_log()
+  Disk.failing_syncs = 1
+  answers = write_together(edit log, writers: 5, lifts_each: 2)
+  for index, (_, heard) in answers {
+    expect if index % 2 == 0 { heard is :failed(:not_saved(_)) } else { heard == :failed(:blocked) }
+  }
+
+  log.close()
+  var recovered = LiftLog.open("site")
+  expect run(edit recovered, commit => commit(lift(1))) == :confirmed(1)
+}
+
+test "a writer that stops waiting doesn't block the log" {
+  var log = new_log()
+  patience = 1ms * each(0..8)
+  heard = run(edit log, commit => tasks.limit_waits(patience, () => commit(lift(1))))
+  expect not log.is_blocked
+  expect_answers_match([(lift(1), heard)], confirmed_lifts())
+}
+
+test "in any order of tasks, everyone is confirmed at a position of their own" {
+  var log = new_log()
+  answers = simulate(only: [], () => write_together(edit log, writers: 4, lifts_each: 3))
+  expect answers.all(((_, heard)) => heard is :confirmed(_))
+  expect confirmed_lifts().size == 12
+  expect_answers_match(answers, confirmed_lifts())
+}
+
+test "whatever the disk does, each answer still holds after a power cut" {
+  var log = new_log()
+  answers = simulate(() => write_together(edit log, writers: 3, lifts_each: 3))
+  Disk.restart(Sim.below(9))
+  expect_answers_match(answers, recovered_lifts())
+}
+
+test "a power cut at any moment loses no confirmed lift" {
+  var log = new_log()
+  Disk.garbles_torn_writes = true
+  Disk.power_loss_after = each(0..=9)
+  answers = write_together(edit log, writers: 3, lifts_each: 3)
+  Disk.restart(each(0..8))
+  expect_answers_match(answers, recovered_lifts())
+}
