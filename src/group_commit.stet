@@ -1,6 +1,10 @@
 // Lets many tasks commit lifts at once. One task owns the log, and each of its batches is all the
 // lifts that arrived during the last sync. There's no timer, so a lone lift isn't held up, and
 // batches grow by themselves when the disk is slow.
+//
+//     with group_commit.Commits = group_commit.new() {
+//       group_commit.run(edit log, () => tasks.map(lifts, lift => group_commit.commit(lift)))
+//     }
 must only panic explicitly
 
 import tasks
@@ -14,21 +18,23 @@ pub type Answer =
   | failed(CommitError)
   | stopped_waiting  // The caller was canceled or ran out of time. The lift may still be saved.
 
-shared port Commits = mailbox.Mailbox<Lift, Answer>
+pub shared port Commits = mailbox.Mailbox<Lift, Answer>
 
-// Calls `writers` with a function that commits a lift and waits for its answer. Any task that
-// `writers` starts may call it.
-pub fn run<R: Owned, E>(
-  edit log: LiftLog,
-  writers: fn(concurrent fn(take Lift) -> Answer) -> R fails E,
-) -> R fails E {
-  with Commits = mailbox.new() {
-    tasks.cancel_when_with(
-      edit log,
-      () => writers(lift => mailbox.call(Commits, lift) catch _ { :stopped_waiting }),
-      owned => mailbox.serve_batches(Commits, Size.largest(), batch => answer(edit owned, batch)),
-    )
-  }
+// Returns what provides `Commits` for one call of `run`.
+pub fn new() -> mailbox.Mailbox<Lift, Answer> { mailbox.new() }
+
+// Serves `commit` for as long as `writers` runs.
+pub fn run<R: Owned, E>(edit log: LiftLog, writers: fn() -> R fails E) -> R fails E {
+  tasks.cancel_when_with(
+    edit log,
+    writers,
+    owned => mailbox.serve_batches(Commits, Size.largest(), batch => answer(edit owned, batch)),
+  )
+}
+
+// Adds the lift to the next batch, and waits until that has been synced or has failed.
+pub fn commit(take lift: Lift) -> Answer {
+  mailbox.call(Commits, lift) catch _ { :stopped_waiting }
 }
 
 // Commits the batch, and returns each caller's answer.

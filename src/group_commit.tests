@@ -1,13 +1,12 @@
-import io
 import sim
 import system { FakeDisk }
 import ./helpers { confirmed_lifts, lift, new_log, recovered_lifts }
 
-with Fs, Disk, FileInfo, FileControl = FakeDisk.new()
+with Fs, Disk, FileInfo, FileControl = FakeDisk.new(), Commits = new()
 
 // Has each writer commit its lifts one after another, and returns every lift with its answer.
 fn write_together(edit log: LiftLog, writers: Size, lifts_each: Size) -> List<(Lift, Answer)> {
-  by_writer = run(edit log, commit => tasks.map_index(writers, writer => {
+  by_writer = run(edit log, () => tasks.map_index(writers, writer => {
     List.filled_by(lifts_each, turn => {
       own = lift(writer * lifts_each + turn)
       (own, commit(own))
@@ -42,7 +41,7 @@ test "a lone writer isn't kept waiting for a batch to fill" {
   sim.set_max_delay(0ms)
   var log = new_log()
   began = Clock.monotonic()
-  expect run(edit log, commit => commit(lift(1))) == :confirmed(1)
+  expect run(edit log, () => commit(lift(1))) == :confirmed(1)
   expect Clock.monotonic() - began == 0ms
 }
 
@@ -56,13 +55,15 @@ test "a failed sync fails everyone in its batch, and everyone after them until r
 
   log.close()
   var recovered = LiftLog.open("site")
-  expect run(edit recovered, commit => commit(lift(1))) == :confirmed(1)
+  with Commits = new() {
+    expect run(edit recovered, () => commit(lift(1))) == :confirmed(1)
+  }
 }
 
 test "a writer that stops waiting doesn't block the log" {
   var log = new_log()
   patience = 1ms * each(0..8)
-  heard = run(edit log, commit => tasks.limit_waits(patience, () => commit(lift(1))))
+  heard = run(edit log, () => tasks.limit_waits(patience, () => commit(lift(1))))
   expect not log.is_blocked
   expect_answers_match([(lift(1), heard)], confirmed_lifts())
 }

@@ -25,6 +25,12 @@ pub CommitError is Shown {
   }
 }
 
+pub data InUse {}
+
+pub InUse is Shown {
+  fn text(self) -> LogLine { "another writer has the log open" }
+}
+
 pub type LiftLog {
   lock: io.Lock,
   file: io.File,
@@ -43,10 +49,10 @@ pub fn create_if_missing(folder: Path) {
   io.save_new(file_in(folder), layout.empty_log()) catch io.Error { reason: :exists, .. } {}
 }
 
-// Runs recovery, which is the only way to get a log that isn't blocked. Fails with `busy` if the
+// Runs recovery, which is the only way to get a log that isn't blocked. Fails with `InUse` if the
 // log is already open for writing, here or in another process.
 pub fn LiftLog.open(folder: Path) -> LiftLog {
-  lock = io.lock("{folder}/", wait: 0s)
+  lock = io.lock("{folder}/", wait: 0s) catch io.Error { reason: :busy, .. } { fail InUse {} }
   recovery.Recovered { file, end, spare, report } = recovery.recover(file_in(folder))
   LiftLog { lock, file, spare, end, recovery: report }
 }

@@ -16,7 +16,7 @@ test "positions count up from 1, across batches and restarts" {
 
 test "a log has one writer at a time" {
   log = new_log()
-  expect LiftLog.open("site") fails io.Error { reason: :busy, .. }
+  expect LiftLog.open("site") fails InUse {}
   log.close()
   expect recovered_lifts() == []
 }
