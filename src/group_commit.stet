@@ -25,16 +25,32 @@ pub fn new() -> mailbox.Mailbox<Lift, Answer> { mailbox.new() }
 
 // Serves `commit` for as long as `writers` runs.
 pub fn run<R: Owned, E>(edit log: LiftLog, writers: fn() -> R fails E) -> R fails E {
-  tasks.cancel_when_with(
-    edit log,
-    writers,
-    owned => mailbox.serve_batches(Commits, Size.largest(), batch => answer(edit owned, batch)),
-  )
+  tasks.cancel_when_with(edit log, writers, owned => serve(edit owned))
 }
 
 // Adds the lift to the next batch, and waits until that has been synced or has failed.
 pub fn commit(take lift: Lift) -> Answer {
   mailbox.call(Commits, lift) catch _ { :stopped_waiting }
+}
+
+fn serve(edit log: LiftLog) {
+  while next_batch() is some(calls) {
+    answers = answer(edit log, calls.map(((_, lift)) => lift))
+    for index, (ticket, _) in calls { Commits.reply(ticket, answers[index]) }
+  }
+
+  Commits.close()
+}
+
+// Waits for a call, and returns it with all the others that are waiting, or none after a cancel.
+fn next_batch() -> List<(mailbox.Ticket, Lift)>? {
+  var calls: List<(mailbox.Ticket, Lift)> = [try mailbox.receive(Commits)]
+
+  // Let the writers that were just answered send their next lifts. Otherwise they'd split into two
+  // groups that take turns, with twice the syncs. Even after a cancel, the first call is served.
+  _ = tasks.sleep(0s)
+  while Commits.try_receive() is some(call) { calls.push(call) }
+  calls
 }
 
 // Commits the batch, and returns each caller's answer.
