@@ -7,9 +7,9 @@ import ./lift_log { LiftLog }
 
 // Keeps a crash-safe log of crane lifts in a folder.
 type Command =
-  // save lines of CRANE,KILOGRAMS,TIME from standard input
-  | append(folder: cli.File, AppendOptions)
-  | read(folder: cli.File)  // print the confirmed lifts
+  | append(folder: cli.File, AppendOptions)  // save each CRANE,KILOGRAMS,TIME line of the input
+  | read(folder: cli.File)                   // print the confirmed lifts
+  | recover(folder: cli.File)                // check the log, and drop an unfinished tail
 
 data AppendOptions {
   writers: WriterCount = 8,  // how many lifts may wait for an answer at once
@@ -22,9 +22,30 @@ const exit_unconfirmed: u8 = 1
 const exit_failed: u8 = 2
 const exit_damaged: u8 = 3
 
+// Runs recovery, and says what it had to change.
+fn open_log(folder: Path) -> LiftLog {
+  log = LiftLog.open(folder)
+  report = log.recovery
+  if report.has_mended_mark { Log.line("liftlog: rewrote a mark that couldn't be read") }
+  if report.unmarked_lifts > 0 {
+    Log.line("liftlog: lifts kept from after the last mark: {report.unmarked_lifts}")
+  }
+
+  if report.dropped_bytes > 0 {
+    Log.line("liftlog: dropped an unfinished tail of {report.dropped_bytes} bytes")
+  }
+
+  log
+}
+
+fn recover(folder: Path) -> u8 {
+  Console.print("lifts in the log: {open_log(folder).end.lift_count}")
+  0
+}
+
 fn append(folder: Path, writers: WriterCount) -> u8 {
   lift_log.create_if_missing(folder)
-  var log = LiftLog.open(folder)
+  var log = open_log(folder)
   unconfirmed = consoles.append_all(edit log, io.stdin(), writers)
   log.close()
   if unconfirmed == 0 { return 0 }
@@ -46,6 +67,7 @@ fn run(command: Command) -> u8 {
   match command {
     :append(folder, options) => append(folder.path(), options.writers)
     :read(folder) => print_lifts(folder.path())
+    :recover(folder) => recover(folder.path())
   }
 }
 

@@ -1,5 +1,7 @@
 // These tests run the real main on a simulated machine.
-import server/scenarios { CommandResult, becomes_true, read_file_bytes, run_command, start_command }
+import server/scenarios {
+  CommandResult, becomes_true, main_host, read_file_bytes, run_command, start_command,
+}
 import server/scenarios { write_file }
 import ./helpers { lift_range, sample_log, with_byte_changed }
 
@@ -84,7 +86,55 @@ test "damage is reported after the lifts before it, and nothing is added" {
     expect run_command("read site")
       == CommandResult { exit_code: 3, stdout: numbered(1, 2), stderr }
     expect run_command("append site", input: lines(5, 5)) == CommandResult { exit_code: 3, stderr }
+    expect run_command("recover site") == CommandResult { exit_code: 3, stderr }
     expect read_file_bytes(log_path) == damaged
+  })
+}
+
+test "read points out what follows the mark, and recover says what it did with it" {
+  log = sample_log([2, 3], marked: 1)
+  tail_size = log.bytes.size - log.boundaries[1].offset + 5
+  with_tool(() => {
+    write_file(log_path, with_byte_changed(log.bytes, 0) + [0; 5])
+    expect run_command("read site") == CommandResult {
+      stdout: numbered(1, 2),
+      stderr: "liftlog: {tail_size} more bytes aren't shown: unless a writer is at work, run recover\n",
+    }
+
+    expect run_command("recover site") == CommandResult {
+      stdout: "lifts in the log: 5\n",
+      stderr: "liftlog: rewrote a mark that couldn't be read\n"
+        + "liftlog: lifts kept from after the last mark: 3\n"
+        + "liftlog: dropped an unfinished tail of 5 bytes\n",
+    }
+
+    expect run_command("recover site") == CommandResult { stdout: "lifts in the log: 5\n" }
+    expect run_command("read site") == CommandResult { stdout: numbered(1, 5) }
+  })
+}
+
+test "after a failed sync, a writer refuses every line until it's started again" {
+  with_tool(() => {
+    writer = start_command("append site")
+    writer.type_text(lines(1, 1))
+    expect becomes_true(1s, () => writer.stdout() == numbered(1, 1))
+
+    main_host().edit_disk(disk => disk.failing_syncs = 1)
+    writer.type_text(lines(7, 8))
+    expect becomes_true(1s, () => writer.stderr().contains("line 3"))
+    writer.type_text(lines(9, 9))
+    writer.close_input()
+    expect writer.wait_for_exit(1s) == 1 and writer.stdout() == numbered(1, 1)
+    expect writer.stderr().lines() == [
+      `liftlog: line 2: not saved: "site/lifts.log": the system reported an error`,
+      `liftlog: line 3: not saved: "site/lifts.log": the system reported an error`,
+      "liftlog: line 4: not saved: the log is blocked until recovery has run",
+      "liftlog: lines not confirmed: 3",
+    ]
+
+    expect run_command("append site", input: lines(2, 2))
+      == CommandResult { stdout: numbered(2, 2) }
+    expect run_command("read site") == CommandResult { stdout: numbered(1, 2) }
   })
 }
 
@@ -95,6 +145,7 @@ test "a missing log or a wrong option exits with 2" {
       stderr: "liftlog: \"site/lifts.log\": no such file or folder\n",
     }
 
+    expect run_command("recover site").exit_code == 2 and read_file_bytes(log_path) is none
     expect run_command("append site --writers 0").exit_code == 2
     expect run_command("--help").stdout.contains("usage")
   })
