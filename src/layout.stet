@@ -62,12 +62,14 @@ pub fn decode_mark(mark: [u8]) -> Boundary? {
   Boundary { offset: try Size.of(mark.load_le64(8)), lift_count: try Size.of(mark.load_le64(16)) }
 }
 
-// Returns the whole of a log that has no lifts yet.
-pub fn empty_log() -> List<u8> {
-  var block = encode_mark(start)
+// Returns all that comes before the first batch, with this mark in both slots.
+pub fn mark_blocks(synced: Boundary) -> List<u8> {
+  var block = encode_mark(synced)
   block.grow_to(block_size, 0)
   block + block
 }
+
+pub fn empty_log() -> List<u8> { mark_blocks(start) }
 
 pub fn encode_batch(lifts_before: Size, lifts: List<Lift>) -> List<u8> {
   body = bytes.encode(lifts)

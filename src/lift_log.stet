@@ -34,7 +34,7 @@ pub InUse is Shown {
 pub type LiftLog {
   lock: io.Lock,
   file: io.File,
-  spare: Slot,
+  spare: Slot = :first,  // where the next mark goes
   pub readonly end: Boundary,
   pub readonly is_blocked: Bool = false,
   pub readonly recovery: recovery.Report,
@@ -53,8 +53,8 @@ pub fn create_if_missing(folder: Path) {
 // log is already open for writing, here or in another process.
 pub fn LiftLog.open(folder: Path) -> LiftLog {
   lock = io.lock("{folder}/", wait: 0s) catch io.Error { reason: :busy, .. } { fail InUse {} }
-  recovery.Recovered { file, end, spare, report } = recovery.recover(file_in(folder))
-  LiftLog { lock, file, spare, end, recovery: report }
+  recovery.Recovered { file, end, report } = recovery.recover(file_in(folder))
+  LiftLog { lock, file, end, recovery: report }
 }
 
 // Saves the lifts with one sync, and returns the position of the first. The others follow it.

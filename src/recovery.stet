@@ -4,7 +4,7 @@ must only panic explicitly
 
 import io
 import ./history
-import ./layout { Boundary, Slot }
+import ./layout { Boundary }
 
 pub data Report {
   lift_count: Size,       // the lifts that the log now has
@@ -13,7 +13,7 @@ pub data Report {
   has_mended_mark: Bool,  // whether one of the two marks was unreadable
 }
 
-pub data Recovered { file: io.File, end: Boundary, spare: Slot, report: Report }
+pub data Recovered { file: io.File, end: Boundary, report: Report }
 
 // The caller has to keep other writers out. If this finds `Damage`, it has changed nothing.
 pub fn recover(path: Path) -> Recovered {
@@ -23,8 +23,8 @@ pub fn recover(path: Path) -> Recovered {
   found_size = file.size()
 
   var end = history.end_of_whole_batches(file, marks.synced)
-  if end != marks.synced {
-    file = replace_with_copy(file, path, end.offset)
+  if end != marks.synced or marks.has_unreadable {
+    file = replace_with_copy(file, path, marks.synced, end)
 
     // The system may have forgotten unsynced bytes while they were copied, so look again.
     end = history.end_of_whole_batches(file, marks.synced)
@@ -33,11 +33,15 @@ pub fn recover(path: Path) -> Recovered {
   // An earlier run may have been killed after it made the file, and before it synced the name.
   io.sync_parent(path)
 
-  // This sync also saves the newer mark, before the other is overwritten.
   file.resize(end.offset)
   file.sync()
-  file.write_at(marks.spare.offset, layout.encode_mark(end))
-  file.sync()
+
+  // A mark that reads back may be one whose sync failed, so both are written again. Each is synced
+  // before the other is touched.
+  for slot in [marks.spare, marks.spare.other()] {
+    file.write_at(slot.offset, layout.encode_mark(end))
+    file.sync()
+  }
 
   report = Report {
     lift_count: end.lift_count,
@@ -46,14 +50,18 @@ pub fn recover(path: Path) -> Recovered {
     has_mended_mark: marks.has_unreadable,
   }
 
-  Recovered { file, end, spare: marks.spare.other(), report }
+  Recovered { file, end, report }
 }
 
 // A whole batch after the mark may have been confirmed, so it can't be cut off, even for a moment.
 // But it may also be one whose sync failed. That reads back from memory though it isn't on the
 // disk, and neither another sync nor writing it again would put it there. Only a new file is safe
-// in both cases.
-fn replace_with_copy(file: io.File, path: Path, size: Size) -> io.File {
-  io.save_with(path, add => file.read_with(max_bytes: size, add))
+// in both cases. It also has two good marks, so that one is left if the other is torn.
+fn replace_with_copy(file: io.File, path: Path, synced: Boundary, end: Boundary) -> io.File {
+  io.save_with(path, add => {
+    add(layout.mark_blocks(synced))
+    file.read_with(at: layout.start.offset, max_bytes: end.offset - layout.start.offset, add)
+  })
+
   io.open_to_write(path, create: false)
 }

@@ -1,6 +1,7 @@
 import system { FakeDisk }
 import ./helpers { sample_log, with_byte_changed }
 import ./history { Damage }
+import ./layout { Slot }
 
 with Fs, Disk, FileInfo, FileControl = FakeDisk.new()
 
@@ -14,8 +15,8 @@ fn batches_in(log: [u8]) -> [u8] { log[layout.start.offset..] }
 fn expect_settled(expected: helpers.SampleLog) {
   Disk.restart(0)
   expect batches_in(io.read("log")) == batches_in(expected.bytes)
-  marks = history.read_marks(io.open("log"))
-  expect marks.synced == expected.boundaries.last() and not marks.has_unreadable
+  expect io.read("log")
+    .starts_with(layout.mark_blocks(expected.boundaries[expected.boundaries.size - 1]))
 }
 
 test "a sound log keeps its lifts" {
@@ -70,14 +71,36 @@ test "a damaged log is reported and left as it is" {
   expect io.read("log") == damaged
 }
 
-test "a power cut at any step of recovery loses nothing" {
+test "a disk error at any step of recovery is made good by the next one" {
   log = sample_log([2, 3], marked: each(1, 2))
   io.save("log", log.bytes + [7, 7, 7])
+  Fs.failing_changes = [each(0..18)]
+  _ = recover("log") catch io.Error(_) {}
+  Fs.failing_changes = []
+
+  expect recover("log").report.lift_count == 5
+  expect_settled(log)
+}
+
+test "a power cut at any step of recovery loses nothing" {
+  log = sample_log([2, 3], marked: each(1, 2))
+  has_torn_mark = each(false, true)
+  io.save(
+    "log",
+    (if has_torn_mark { with_byte_changed(log.bytes, 0) } else { log.bytes }) + [7, 7, 7],
+  )
   Disk.garbles_torn_writes = true
-  Disk.power_loss_after = each(0..14)
+  Disk.power_loss_after = each(0..18)
   _ = recover("log") catch io.Error(_) {}
   Disk.restart(each(0..8))
 
   expect recover("log").report.lift_count == 5
   expect_settled(log)
+}
+
+test "the tests above try every step of recovery" {
+  io.save("log", sample_log([2, 3], marked: 1).bytes + [7, 7, 7])
+  changes_before = Disk.changes_tried
+  _ = recover("log")
+  expect Disk.changes_tried - changes_before < 18
 }
