@@ -1,6 +1,7 @@
 // These tests run the real main on a simulated machine.
 import server/scenarios {
-  CommandResult, becomes_true, main_host, read_file_bytes, run_command, start_command,
+  CommandResult, becomes_true, check_concurrent, main_host, power_loss, read_file_bytes,
+  run_command, start_command,
 }
 import server/scenarios { write_file }
 import ./helpers { lift_range, sample_log, with_byte_changed }
@@ -148,5 +149,62 @@ test "a missing log or a wrong option exits with 2" {
     expect run_command("recover site").exit_code == 2 and read_file_bytes(log_path) is none
     expect run_command("append site --writers 0").exit_code == 2
     expect run_command("--help").stdout.contains("usage")
+  })
+}
+
+// Checks what a run that was sent the lifts 1 to `sent`, one to a line, said about them.
+fn expect_answers_hold(answers: CommandResult, sent: Size, saved: [Text]) {
+  for confirmed in answers.stdout.lines() { expect saved.has(confirmed) }
+  for index, lift in lift_range(1, sent) {
+    copies = saved.count(line => line.ends_with(",{lift.line()}"))
+    expect copies <= if answers.stderr.contains("line {index + 1}: not saved") { 0 } else { 1 }
+  }
+
+  if answers.exit_code == 0 { expect answers.stdout.lines().size == sent }
+}
+
+test "whatever fails during an append, its answers hold and the next run carries on" {
+  with_tool(() => {
+    earlier = if each(true, false) {
+      run_command("append site", input: lines(50, 51)).stdout
+    } else {
+      ""
+    }
+
+    answers = simulate(() => run_command("append site -w 2", input: lines(1, 5)))
+    later = run_command("append site", input: lines(60, 60))
+    expect later.exit_code == 0
+
+    power_loss()
+    saved = run_command("read site")
+    expect saved.exit_code == 0 and saved.stderr == ""
+    expect saved.stdout.starts_with(earlier) and saved.stdout.ends_with(later.stdout)
+    expect_answers_hold(answers, 5, saved.stdout.lines().map(line => copy line))
+  })
+}
+
+test "whatever fails during recovery, running it again finishes the job" {
+  log = sample_log([2, 3], marked: each(1, 2))
+  with_tool(() => {
+    write_file(log_path, log.bytes + [7, 7, 7])
+    _ = simulate(() => run_command("recover site"))
+    expect run_command("recover site").stdout == "lifts in the log: 5\n"
+
+    power_loss()
+    expect run_command("read site") == CommandResult { stdout: numbered(1, 5) }
+  })
+}
+
+test "two commands at once act as if one ran after the other" {
+  with_tool(() => {
+    if each(true, false) { write_file(log_path, sample_log([2, 1], marked: 1).bytes) }
+    check_concurrent(
+      "append site",
+      "append site",
+      reads: ["read site"],
+      busy: ["another writer"],
+      first_input: lines(10, 10),
+      second_input: lines(20, 20),
+    )
   })
 }

@@ -25,6 +25,14 @@ diff expected out
 expect_exit 0 "$PROGRAM" read site
 diff expected out
 
+printf 'torn' >> site/lifts.log
+expect_exit 0 "$PROGRAM" recover site
+expect_text err 'dropped an unfinished tail of 4 bytes'
+
+truncate -s -1 site/lifts.log
+expect_exit 3 "$PROGRAM" recover site
+expect_text err 'damaged after position 0'
+
 expect_exit 2 "$PROGRAM" read missing
 expect_text err 'no such file or folder'
 

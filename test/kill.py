@@ -1,0 +1,48 @@
+#!/usr/bin/env python3
+# Kills the built program again and again while 16 writers are at work on one log. Every lift that
+# it confirmed has to be there afterward, both before recovery and after it.
+import os
+import random
+import signal
+import subprocess
+import time
+
+PROGRAM = os.environ["PROGRAM"]
+
+
+def output_of(command):
+    return subprocess.run([PROGRAM, command, "site"], capture_output=True, check=True).stdout
+
+
+def append_until_killed(crane, rng):
+    with open("input", "w") as file:
+        file.writelines(f"{crane},{n},2027-01-06T08:30:00Z\n" for n in range(50_000))
+    with open("input") as file:
+        writer = subprocess.Popen(
+            [PROGRAM, "append", "site", "--writers", "16"], stdin=file, stdout=subprocess.PIPE
+        )
+
+    # Nobody reads the pipe meanwhile, so the program can't finish before it's killed.
+    printed = writer.stdout.readline()
+    time.sleep(rng.uniform(0, 0.005))
+    writer.kill()
+    printed += writer.stdout.read()
+    assert writer.wait() == -signal.SIGKILL
+    return printed.split(b"\n")[:-1]
+
+
+rng = random.Random(1)
+confirmed = set()
+for run in range(40):
+    answers = append_until_killed(f"Tower {run}", rng)
+    assert answers
+    confirmed.update(answers)
+    assert confirmed <= set(output_of("read").splitlines())
+
+report = output_of("recover")
+saved = output_of("read").splitlines()
+assert report == b"lifts in the log: %d\n" % len(saved)
+assert confirmed <= set(saved)
+assert [int(line.partition(b",")[0]) for line in saved] == list(range(1, len(saved) + 1))
+assert len({line.partition(b",")[2] for line in saved}) == len(saved)
+assert os.listdir("site") == ["lifts.log"]
