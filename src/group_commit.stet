@@ -35,7 +35,10 @@ pub fn commit(take lift: Lift) -> Answer {
 
 fn serve(edit log: LiftLog) {
   while next_batch() is some(calls) {
-    answers = answer(edit log, calls.map(((_, lift)) => lift))
+    batch = calls.map(((_, lift)) => lift)
+
+    // A cancel mustn't interrupt the sync, which would block a log that has nothing wrong with it.
+    answers = tasks.uncanceled(forever, () => answer(edit log, batch))
     for index, (ticket, _) in calls { Commits.reply(ticket, answers[index]) }
   }
 
@@ -54,11 +57,22 @@ fn next_batch() -> List<(mailbox.Ticket, Lift)>? {
 }
 
 // Commits the batch, and returns each caller's answer.
-fn answer(edit log: LiftLog, batch: [Lift]) -> List<Answer> {
-  // A cancel mustn't interrupt the sync, which would block a log that has nothing wrong with it.
-  first = tasks.uncanceled(forever, () => log.commit(copy batch)) catch error {
-    return List.filled(batch.size, Answer.failed(error))
+fn answer(edit log: LiftLog, batch: List<Lift>) -> List<Answer> {
+  // The lifts are committed together, and in order.
+  claim LiftLog.commit.calls.size == 1
+  claim before LiftLog.commit(_, lifts) { lifts == batch }
+
+  // Either everyone is confirmed, each at the next position, or nobody is.
+  claim result.size == batch.size
+  claim every index, heard in result {
+    if LiftLog.commit returned _ {
+      heard is :confirmed(position) and position == old log.end.lift_count + index + 1
+    } else {
+      heard is :failed(_)
+    }
   }
+
+  first = log.commit(batch) catch error { return List.filled(batch.size, Answer.failed(error)) }
 
   List.filled_by(batch.size, index => Answer.confirmed(first + index))
 }

@@ -57,20 +57,21 @@ fn read_batch(edit input: io.Reader, edit at: Boundary, file_size: Size) -> List
   if header.lifts_before != at.lift_count { fail Problem.misplaced }
   input.skip(layout.header_size)
 
-  end = at.offset + layout.header_size + header.body_size
-  if end > file_size or input.fill(header.body_size) < header.body_size { fail Problem.cut_short }
+  batch_size = layout.header_size + header.body_size
+  if at.offset + batch_size > file_size { fail Problem.cut_short }
+  if input.fill(header.body_size) < header.body_size { fail Problem.cut_short }
   body = layout.decode_body(header, input.buffered()[..header.body_size])
   input.skip(header.body_size)
   lifts = body else fail Problem.bad_body
 
-  lift_count = Size.of(at.lift_count + lifts.size) else fail Problem.misplaced
-  at = Boundary { offset: end, lift_count }
+  at = at.after(batch_size, lifts.size) else fail Problem.misplaced
   lifts
 }
 
 // Passes each lift up to the mark `synced` to `visit`, in order. All of that was confirmed, so
 // anything wrong with it is `Damage`. No lift of a damaged batch is passed on, nor any after it.
-pub fn read_confirmed(file: io.File, synced: Boundary, visit: fn(Position, Lift)) {
+// Returns how many bytes follow the mark.
+pub fn read_confirmed(file: io.File, synced: Boundary, visit: fn(Position, Lift)) -> Size {
   file_size = file.size()
   if file_size < layout.start.offset {
     fail Damage { at: Boundary { offset: file_size, lift_count: 0 }, problem: :cut_short }
@@ -87,11 +88,16 @@ pub fn read_confirmed(file: io.File, synced: Boundary, visit: fn(Position, Lift)
   }
 
   if at != synced { fail Damage { at, problem: :wrong_mark } }
+  file_size - at.offset
 }
 
 // Returns the end of the last whole batch after the mark `synced`, or `synced` if there's none.
 // Such a batch may have been confirmed, since a power cut can lose the newest mark.
 pub fn end_of_whole_batches(file: io.File, synced: Boundary) -> Boundary {
+  claim if succeeds {
+    result.offset >= synced.offset and result.lift_count >= synced.lift_count
+  }
+
   file_size = file.size()
   var at = synced, input = file.reader(at: at.offset)
   while at.offset < file_size {

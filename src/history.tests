@@ -12,7 +12,7 @@ fn file_with(bytes: [u8]) -> io.File {
 fn read_all(bytes: [u8]) -> (Int, Damage?) {
   file = file_with(bytes)
   var count = 0
-  read_confirmed(file, read_marks(file).synced, (position, found) => {
+  _ = read_confirmed(file, read_marks(file).synced, (position, found) => {
     count += 1
     expect position == count and found == lift(count)
   }) catch Damage(damage) {

@@ -27,6 +27,14 @@ pub data Boundary { offset: Size, lift_count: Size }
 
 pub const start = Boundary { offset: first_batch_offset, lift_count: 0 }
 
+// Returns the other end of a batch that starts here.
+pub fn Boundary.after(self, batch_size: Size, lift_count: Size) -> Boundary? {
+  Boundary {
+    offset: try Size.of(@offset + batch_size),
+    lift_count: try Size.of(@lift_count + lift_count),
+  }
+}
+
 pub table Slot | offset: Size {
   first        | 0
   second       | block_size
@@ -98,4 +106,49 @@ pub fn decode_header(header: [u8]) -> Header? {
 pub fn decode_body(header: Header, body: [u8]) -> List<Lift>? {
   if crc.crc32c(0, body) != header.body_checksum { return none }
   bytes.try_decode<List<Lift>>(body)
+}
+
+pub proof fn a_mark_reads_back(synced: Boundary) {
+  claim decode_mark(encode_mark(synced)) == synced
+}
+
+pub proof fn a_batch_reads_back(lifts_before: Size, lifts: List<Lift>) {
+  claim if encode_batch(lifts_before, lifts) returns batch {
+    batch.size >= header_size
+      and decode_header(batch[..header_size]) is some(header)
+      and header.lifts_before == lifts_before
+      and header.body_size == batch.size - header_size
+      and decode_body(header, batch[header_size..]) == lifts
+  }
+}
+
+proof fn a_changed_byte_breaks_the_checksum(record: [u8], at: Int, byte: u8) {
+  require record.size >= checksum_size, is_intact(record)
+  require 0 <= at < record.size, byte != record[at]
+
+  claim not is_intact(record.with_item_at(at, byte))
+
+  end = record.size - checksum_size
+  changed = record.with_item_at(at, byte)
+  if at < end {
+    crc.crc32c_shows_change(0, record[..end], at, byte)
+    prove changed[..end] == record[..end].with_item_at(at, byte)
+  } else {
+    prove changed[..end] == record[..end]
+  }
+}
+
+pub proof fn a_changed_byte_is_noticed(part: [u8], header: Header, at: Int, byte: u8) {
+  require 0 <= at < part.size, byte != part[at]
+
+  claim if decode_mark(part) is not none { decode_mark(part.with_item_at(at, byte)) is none }
+  claim if decode_header(part) is not none { decode_header(part.with_item_at(at, byte)) is none }
+  claim if decode_body(header, part) is not none {
+    decode_body(header, part.with_item_at(at, byte)) is none
+  }
+
+  crc.crc32c_shows_change(0, part, at, byte)
+  if part.size >= checksum_size and is_intact(part) {
+    a_changed_byte_breaks_the_checksum(part, at, byte)
+  }
 }

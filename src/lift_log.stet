@@ -59,10 +59,48 @@ pub fn LiftLog.open(folder: Path) -> LiftLog {
 
 // Saves the lifts with one sync, and returns the position of the first. The others follow it.
 pub fn LiftLog.commit(edit self, lifts: List<Lift>) -> Position fails CommitError {
+  // It only succeeds once the batch has been written at the log's end, and then synced.
+  claim if succeeds { io.File.sync returned _ and io.File.sync never failed }
+  claim before io.File.sync(_) {
+    last io.File.write_at(_, at, data) returned _
+      and at == old @end.offset
+      and data == layout.encode_batch(old @end.lift_count, lifts)
+  }
+
+  // The batch has one sync, however many lifts it has.
+  claim io.File.sync.calls.size <= 1
+
+  // Earlier batches are never overwritten or cut off, and a mark is only written after the sync.
+  claim before io.File.write_at(_, at, data) {
+    at >= old @end.offset
+      or (io.File.sync returned _ and at + data.size <= layout.first_batch_offset)
+  }
+
+  claim before Disk.truncate_and_reopen(_, size) { size == old @end.offset }
+  claim never uses files except [io.File.write_at, io.File.sync, Disk.truncate_and_reopen]
+
+  // The lifts get the next positions, and a batch that fails gets none.
+  claim if succeeds {
+    result == old @end.lift_count + 1 and @end.lift_count == old @end.lift_count + lifts.size
+  }
+
+  claim if succeeds {
+    @end.offset == old @end.offset + layout.encode_batch(old @end.lift_count, lifts).size
+  }
+
+  claim if fails { @end == old @end }
+
+  // A batch fails just when the disk does or the log is blocked. Any failure blocks the log, and a
+  // blocked log writes nothing.
+  claim fails == (old @is_blocked or io.File.write_at failed _ or io.File.sync failed _)
+  claim @is_blocked == fails
+  claim if old @is_blocked { io.File.write_at never called and io.File.sync never called }
+
   if @is_blocked { fail CommitError.blocked }
   @is_blocked = true  // It stays so unless every step succeeds.
 
   batch = layout.encode_batch(@end.lift_count, lifts)
+  end = @end.after(batch.size, lifts.size) else panic("no disk holds 2^56 bytes or lifts")
   {
     @file.write_at(@end.offset, batch)
     @file.sync()
@@ -73,7 +111,6 @@ pub fn LiftLog.commit(edit self, lifts: List<Lift>) -> Position fails CommitErro
   // The mark comes after the sync, so that it never covers what a power cut could lose, and before
   // the answer, so that a kill never leaves a confirmed batch without one. The next batch's sync
   // saves it. If this write fails, the mark may be there anyway, so the batch has to stay.
-  end = Boundary { offset: @end.offset + batch.size, lift_count: @end.lift_count + lifts.size }
   @file.write_at(@spare.offset, layout.encode_mark(end)) catch cause {
     fail CommitError.in_doubt(cause)
   }
@@ -97,8 +134,5 @@ pub fn LiftLog.close(take self) {
 // them. It changes nothing and takes no lock, since what a mark covers is never written again.
 pub fn read(folder: Path, visit: fn(Position, Lift)) -> Size {
   file = io.open(file_in(folder))
-  synced = history.read_marks(file).synced
-  file_size = file.size()
-  history.read_confirmed(file, synced, visit)
-  file_size - synced.offset
+  history.read_confirmed(file, history.read_marks(file).synced, visit)
 }

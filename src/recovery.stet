@@ -17,10 +17,26 @@ pub data Recovered { file: io.File, end: Boundary, report: Report }
 
 // The caller has to keep other writers out. If this finds `Damage`, it has changed nothing.
 pub fn recover(path: Path) -> Recovered {
+  // Nothing is changed until confirmed history has been checked, and none of that is cut off.
+  claim before io.File.resize(_, size) {
+    any history.read_confirmed(_, synced, _) returned _ { size >= synced.offset }
+  }
+
+  claim before io.File.write_at(_, _, _) { history.read_confirmed returned _ }
+  claim before replace_with_copy(_, _, _, _) { history.read_confirmed returned _ }
+  claim never uses files except [
+    files.read,
+    io.open_to_write,
+    io.sync_parent,
+    io.File.sync,
+    io.File.resize,
+    io.File.write_at,
+    replace_with_copy,
+  ]
+
   var file = io.open_to_write(path, create: false)
   marks = history.read_marks(file)
-  history.read_confirmed(file, marks.synced, (_, _) => {})
-  found_size = file.size()
+  bytes_after_mark = history.read_confirmed(file, marks.synced, (_, _) => {})
 
   var end = history.end_of_whole_batches(file, marks.synced)
   if end != marks.synced or marks.has_unreadable {
@@ -46,7 +62,8 @@ pub fn recover(path: Path) -> Recovered {
   report = Report {
     lift_count: end.lift_count,
     unmarked_lifts: end.lift_count - marks.synced.lift_count,
-    dropped_bytes: found_size - end.offset,
+    dropped_bytes: Size.of(bytes_after_mark - (end.offset - marks.synced.offset))
+      else panic("only the lock's holder adds bytes"),
     has_mended_mark: marks.has_unreadable,
   }
 
@@ -58,9 +75,10 @@ pub fn recover(path: Path) -> Recovered {
 // disk, and neither another sync nor writing it again would put it there. Only a new file is safe
 // in both cases. It also has two good marks, so that one is left if the other is torn.
 fn replace_with_copy(file: io.File, path: Path, synced: Boundary, end: Boundary) -> io.File {
+  size = Size.of(end.offset - layout.start.offset) else panic("batches come after the marks")
   io.save_with(path, add => {
     add(layout.mark_blocks(synced))
-    file.read_with(at: layout.start.offset, max_bytes: end.offset - layout.start.offset, add)
+    file.read_with(at: layout.start.offset, max_bytes: size, add)
   })
 
   io.open_to_write(path, create: false)
