@@ -129,13 +129,7 @@ proof fn a_changed_byte_breaks_the_checksum(record: [u8], at: Int, byte: u8) {
   claim not is_intact(record.with_item_at(at, byte))
 
   end = record.size - checksum_size
-  changed = record.with_item_at(at, byte)
-  if at < end {
-    crc.crc32c_shows_change(0, record[..end], at, byte)
-    prove changed[..end] == record[..end].with_item_at(at, byte)
-  } else {
-    prove changed[..end] == record[..end]
-  }
+  if at < end { crc.crc32c_shows_change(0, record[..end], at, byte) }
 }
 
 pub proof fn a_changed_byte_is_noticed(part: [u8], header: Header, at: Int, byte: u8) {
@@ -147,7 +141,6 @@ pub proof fn a_changed_byte_is_noticed(part: [u8], header: Header, at: Int, byte
     decode_body(header, part.with_item_at(at, byte)) is none
   }
 
-  crc.crc32c_shows_change(0, part, at, byte)
   if part.size >= checksum_size and is_intact(part) {
     a_changed_byte_breaks_the_checksum(part, at, byte)
   }
