@@ -14,6 +14,18 @@ test "positions count up from 1, across batches and restarts" {
   expect confirmed_lifts() == lift_range(1, 6)
 }
 
+test "a new mark never overwrites the one before it, in case it's torn" {
+  var log = new_log()
+  for number in 1..=3 {
+    expect log.commit([lift(number)]) == number
+    file = io.read(file_in("site"))
+    marks = Slot.all.filter_map(
+      slot => layout.decode_mark(file[slot.offset..slot.offset + layout.mark_size])
+    )
+    expect marks.map(mark => Int(mark.lift_count)).sorted() == [number - 1, number]
+  }
+}
+
 test "a log has one writer at a time" {
   log = new_log()
   expect LiftLog.open("site") fails InUse {}
