@@ -19,3 +19,18 @@
 5. Recovery drops only what nobody was told was saved, and never leaves part of a batch.
 6. If confirmed history is damaged or missing, I'm told where, and the file is left as it is.
 7. Lifts that are waiting at the same time share one sync.
+
+## Other rules that a user would notice
+- A crane's name is any text without a comma or a control character. The time is the console's own,
+  in RFC 3339 with a zone. It's kept to the microsecond, shown in UTC, and needn't be in order.
+- Blank lines are skipped, and spaces around a field are dropped. A bad line doesn't stop the others.
+- With several writers, positions needn't follow the order of the input.
+- A lift that's sent twice is saved twice. One whose caller heard nothing, because of a crash, may
+  be in the log, so look before you send it again.
+- A failed write blocks the log just as a failed sync does. A blocked `append` refuses each line
+  until its input ends, and the next `append` or `recover` clears the block.
+- A second `append` or `recover` on a log that's open is refused at once, and doesn't wait.
+- If recovery finds a whole batch after the mark, as it often does after a kill, or a mark that
+  can't be read, it copies the file. It then needs as much free space as the log takes.
+- `read` prints the lifts before any damage, and none after it.
+- `append` pauses while nobody reads its output.
