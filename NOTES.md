@@ -8,6 +8,9 @@
 - **May a lift whose caller heard a failure turn up later?** Its batch is cut off the file before
   the caller is told. Only where that can't be done is the caller told that the lift "may have been
   saved", and recovery then keeps all of that batch or none.
+- **Is one sync for each batch worth a gap in finding damage?** The spec asks for one, so a batch's
+  mark is saved by the next sync. If that mark is lost, to a power cut or to damage, and the batch is
+  damaged too, recovery drops it as an unfinished tail. A second sync would cover the power cut.
 
 ## Rules that must always hold
 1. I'm never told that my lift is saved until it has been synced to the disk.
