@@ -35,5 +35,7 @@
 - A second `append` or `recover` on a log that's open is refused at once, and doesn't wait.
 - If recovery finds a whole batch after the mark, as it often does after a kill, or a mark that
   can't be read, it copies the file. It then needs as much free space as the log takes.
+- After the mark, a broken batch is damage if a later one was begun behind it. If its own header is
+  broken, the sign of that is an intact header, anywhere behind it, that counts more lifts.
 - `read` prints the lifts before any damage, and none after it.
 - `append` pauses while nobody reads its output.

@@ -103,10 +103,29 @@ pub fn end_of_whole_batches(file: io.File, synced: Boundary) -> Boundary {
   while at.offset < file_size {
     _ = read_batch(edit input, edit at, file_size) catch Problem(problem) {
       // Nothing is written after a batch until it has been synced, so only the last can be torn.
-      if problem is :bad_body and input.position() < file_size { fail Damage { at, problem } }
+      is_followed = match problem {
+        :bad_body => input.position() < file_size
+        :bad_header | :misplaced => has_later_header(file, at)
+        else => false
+      }
+
+      if is_followed { fail Damage { at, problem } }
       return at
     }
   }
 
   at
+}
+
+// Returns whether the header of a later batch than the one at `at` is anywhere from there on.
+// Without its own header, nothing says where that batch ends, so every offset is tried.
+fn has_later_header(file: io.File, at: Boundary) -> Bool {
+  var input = file.reader(at: at.offset)
+  while input.fill(layout.header_size) >= layout.header_size {
+    header = layout.decode_header(input.buffered()[..layout.header_size])
+    if header is some(found) and found.lifts_before > at.lift_count { return true }
+    input.skip(1)
+  }
+
+  false
 }

@@ -104,12 +104,38 @@ test "after the mark, a last batch that's cut short or torn is an unfinished tai
   }
 }
 
-test "after the mark, a corrupt batch with another behind it is damage" {
+test "after the mark, a corrupt batch with another behind it is damage, even if that one is torn" {
   log = sample_log([2, 1, 3], marked: 1)
-  expect whole_end(with_byte_changed(log.bytes, log.boundaries[2].offset - 1)) fails Damage {
-    problem: :bad_body,
-    ..,
+  at = log.boundaries[1]
+  size = each(log.bytes.size, log.boundaries[2].offset + layout.header_size)
+  for offset in at.offset..log.boundaries[2].offset {
+    problem: Problem = if offset < at.offset + layout.header_size { :bad_header } else { :bad_body }
+    expect whole_end(with_byte_changed(log.bytes, offset)[..size]) fails Damage(damage)
+      and damage == Damage { at, problem }
   }
+}
+
+test "after the mark, a batch is found behind a lost stretch of any size" {
+  log = sample_log([2, 1, 3], marked: 1)
+  zeros = List.filled(each(1, 23, 24, 4095, 4096, 70_000), u8(0))
+  expect whole_end(
+    log.bytes[..log.boundaries[1].offset] + zeros + log.bytes[log.boundaries[2].offset..]
+  ) fails Damage { problem: :bad_header, .. }
+}
+
+test "after the mark, a batch that was removed from the middle is damage" {
+  log = sample_log([2, 1, 3], marked: 1)
+  expect whole_end(
+    log.bytes[..log.boundaries[1].offset] + log.bytes[log.boundaries[2].offset..]
+  ) fails Damage { problem: :misplaced, .. }
+}
+
+// Some file systems show a freed block's old bytes in place of a write that a power cut lost.
+test "a stale copy of earlier batches is an unfinished tail" {
+  log = sample_log([2, 1, 3], marked: 2)
+  end = log.boundaries[2]
+  gap = List.filled(each(0, 5), u8(0))
+  expect whole_end(log.bytes[..end.offset] + gap + log.bytes[layout.start.offset..]) == end
 }
 
 test "no junk after the mark is taken for lifts or for damage" (junk: List<u8>) {

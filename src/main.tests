@@ -92,6 +92,20 @@ test "damage is reported after the lifts before it, and nothing is added" {
   })
 }
 
+test "a corrupt header after the mark doesn't get the batches behind it dropped" {
+  log = sample_log([2, 1, 3], marked: 1)
+  offset = log.boundaries[1].offset
+  damaged = with_byte_changed(log.bytes, offset + 8)
+  stderr =
+    "liftlog: the log is damaged after position 2 (byte {offset}): a batch's header is corrupt\n"
+  with_tool(() => {
+    write_file(log_path, damaged)
+    expect run_command("recover site") == CommandResult { exit_code: 3, stderr }
+    expect run_command("append site", input: lines(7, 7)) == CommandResult { exit_code: 3, stderr }
+    expect read_file_bytes(log_path) == damaged
+  })
+}
+
 test "read points out what follows the mark, and recover says what it did with it" {
   log = sample_log([2, 3], marked: 1)
   tail_size = log.bytes.size - log.boundaries[1].offset + 5
