@@ -58,6 +58,8 @@ fn next_batch() -> List<(mailbox.Ticket, Lift)>? {
 
 // Commits the batch, and returns each caller's answer.
 fn answer(edit log: LiftLog, batch: List<Lift>) -> List<Answer> {
+  proved require batch.size > 0
+
   // The lifts are committed together, and in order.
   claim LiftLog.commit.calls.size == 1
   claim before LiftLog.commit(_, lifts) { lifts == batch }

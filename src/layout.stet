@@ -44,6 +44,12 @@ pub fn Slot.other(self) -> Slot {
   if self is :first { :second } else { :first }
 }
 
+// A torn write to one slot can't reach the other, or a batch.
+pub proof fn each_slot_has_its_own_block(slot: Slot, other: Slot) {
+  claim slot.offset % block_size == 0 and slot.offset + block_size <= first_batch_offset
+  claim if slot != other { slot.offset != other.offset }
+}
+
 pub data Header { lifts_before: Size, body_size: Size, body_checksum: u32 }
 
 fn with_checksum(take fields: List<u8>) -> List<u8> {

@@ -39,6 +39,10 @@ pub type LiftLog {
   pub readonly is_blocked: Bool = false,
   pub readonly recovery: recovery.Report,
 }
+  // Nothing unblocks a log. It has to be opened again.
+  claim every method {
+    if old @is_blocked { @is_blocked }
+  }
 
 pub fn file_in(folder: Path) -> Path { "{folder}/lifts.log" }
 
@@ -59,6 +63,9 @@ pub fn LiftLog.open(folder: Path) -> LiftLog {
 
 // Saves the lifts with one sync, and returns the position of the first. The others follow it.
 pub fn LiftLog.commit(edit self, lifts: List<Lift>) -> Position fails CommitError {
+  // Recovery knows a later batch by its higher count, which an empty one wouldn't give it.
+  proved require lifts.size > 0
+
   // It only succeeds once the batch has been written at the log's end, and then synced.
   claim if succeeds { io.File.sync returned _ and io.File.sync never failed }
   claim before io.File.sync(_) {
@@ -70,6 +77,23 @@ pub fn LiftLog.commit(edit self, lifts: List<Lift>) -> Position fails CommitErro
   // The batch has one sync, however many lifts it has.
   claim io.File.sync.calls.size <= 1
 
+  // The only other write is the batch's mark. It comes after the sync, says just where the batch
+  // ends, and goes in the slot that the last mark didn't. No commit succeeds without it.
+  claim io.File.write_at.calls.size <= 2
+  claim before io.File.write_at(_, at, data) {
+    if io.File.write_at called {
+      io.File.sync returned _
+        and at == old @spare.offset
+        and layout.decode_mark(data) is some(mark)
+        and mark.offset == old @end.offset + layout.encode_batch(old @end.lift_count, lifts).size
+        and mark.lift_count == old @end.lift_count + lifts.size
+    } else {
+      at == old @end.offset and data == layout.encode_batch(old @end.lift_count, lifts)
+    }
+  }
+
+  claim if succeeds { io.File.write_at.calls.size == 2 and @spare != old @spare }
+
   // Earlier batches are never overwritten or cut off, and a mark is only written after the sync.
   claim before io.File.write_at(_, at, data) {
     at >= old @end.offset
@@ -78,6 +102,11 @@ pub fn LiftLog.commit(edit self, lifts: List<Lift>) -> Position fails CommitErro
 
   claim before Disk.truncate_and_reopen(_, size) { size == old @end.offset }
   claim never uses files except [io.File.write_at, io.File.sync, Disk.truncate_and_reopen]
+
+  // A batch is only called "not saved" once it has been cut off, and never if it may have a mark.
+  claim if fails :not_saved(_) { Disk.truncate_and_reopen returned :ok(_) }
+  claim before Disk.truncate_and_reopen(_, _) { not io.File.sync returned _ }
+  claim (fails :blocked) == old @is_blocked
 
   // The lifts get the next positions, and a batch that fails gets none.
   claim if succeeds {
@@ -127,6 +156,8 @@ fn LiftLog.cut_back(self) -> Bool {
 
 // Saves the last batch's mark. Confirmed lifts are safe even if this fails or is never called.
 pub fn LiftLog.close(take self) {
+  claim io.File.sync.calls.size == if old @is_blocked { 0 } else { 1 }
+
   if not @is_blocked { @file.sync() }
 }
 
