@@ -2,7 +2,7 @@
 // report the answer before they take another.
 import io
 import queue
-import ./group_commit { Answer }
+import ./group_commit
 import ./lift_log { LiftLog }
 import ./lifts { Lift }
 
@@ -20,13 +20,15 @@ fn Unconfirmed.total(self) -> Size { @count }
 
 // Answers each line that isn't blank, and returns how many weren't confirmed.
 pub fn append_all(edit log: LiftLog, take input: io.Reader, writers: WriterCount) -> Size {
+  claim never uses Console except [commit_and_report]
+
   with Tally = Unconfirmed {}, group_commit.Commits = group_commit.new() {
     input_error = group_commit.run(
       edit log,
       () => queue.Queue<Job>.new(writers).feed_workers(
         max_tasks: writers,
         start => read_jobs(edit input, start),
-        job => report(job, group_commit.commit(job.lift)),
+        job => commit_and_report(job),
       ),
     )
     if input_error is some(error) { fail error }
@@ -52,8 +54,20 @@ fn read_jobs(edit input: io.Reader, start: fn(take Job) -> Bool) -> io.Error? {
   none
 }
 
-fn report(job: Job, answer: Answer) {
-  match answer {
+fn commit_and_report(job: Job) {
+  // A lift is only printed once its own commit was confirmed, and with the position that it got.
+  claim group_commit.commit.calls.size == 1
+  claim before group_commit.commit(lift) { lift == job.lift }
+  claim before Console.print(line) {
+    last group_commit.commit returned :confirmed(position)
+      and line == "{position},{job.lift.line()}"
+  }
+
+  // It's either printed or counted as unconfirmed, once.
+  claim Console.print.calls.size == if group_commit.commit returned :confirmed(_) { 1 } else { 0 }
+  claim Console.print.calls.size + Tally.add.calls.size == 1
+
+  match group_commit.commit(job.lift) {
     :confirmed(position) => Console.print("{position},{job.lift.line()}")
     :failed(error) => report_unconfirmed(job.line_number, "{error}")
     :stopped_waiting =>

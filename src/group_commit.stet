@@ -20,6 +20,9 @@ pub type Answer =
 
 pub shared port Commits = mailbox.Mailbox<Lift, Answer>
 
+// A lift that's waiting, with the ticket by which its caller is answered.
+type Call = (mailbox.Ticket, Lift)
+
 // Returns what provides `Commits` for one call of `run`.
 pub fn new() -> mailbox.Mailbox<Lift, Answer> { mailbox.new() }
 
@@ -30,24 +33,81 @@ pub fn run<R: Owned, E>(edit log: LiftLog, writers: fn() -> R fails E) -> R fail
 
 // Adds the lift to the next batch, and waits until that has been synced or has failed.
 pub fn commit(take lift: Lift) -> Answer {
+  // It sends this lift, once, and passes on the reply. It never makes up an answer.
+  claim mailbox.call.calls.size == 1
+  claim before mailbox.call<Lift, Answer>(_, sent, _) { sent == lift }
+  claim if result is not :stopped_waiting {
+    last mailbox.call<Lift, Answer> returned reply and reply == result
+  }
+
   mailbox.call(Commits, lift) catch _ { :stopped_waiting }
 }
 
 fn serve(edit log: LiftLog) {
-  while next_batch() is some(calls) {
-    batch = calls.map(((_, lift)) => lift)
-
-    // A cancel mustn't interrupt the sync, which would block a log that has nothing wrong with it.
-    answers = tasks.uncanceled(forever, () => answer(edit log, batch))
-    for index, (ticket, _) in calls { Commits.reply(ticket, answers[index]) }
+  // Each batch that's gathered is served, once and as it is, and nothing else commits or replies.
+  claim before serve_batch(_, calls) {
+    last next_batch returned some(gathered)
+      and gathered == calls
+      and next_batch.calls.size == serve_batch.calls.size + 1
   }
+
+  claim before next_batch { next_batch.calls.size == serve_batch.calls.size }
+  claim last next_batch returned none
+  claim never uses Commits except [next_batch, serve_batch, Commits.close]
+  claim never uses files except [serve_batch]
+
+  while next_batch() is some(calls) { serve_batch(edit log, calls) }
 
   Commits.close()
 }
 
+// Commits the callers' lifts as one batch, and then answers each of them.
+fn serve_batch(edit log: LiftLog, calls: List<Call>) {
+  proved require calls.size > 0
+
+  // There's one commit, of these callers' lifts in order.
+  claim LiftLog.commit.calls.size == 1
+  claim before LiftLog.commit(_, lifts) { lifts == calls.map(call => call.1) }
+  claim never uses files except [LiftLog.commit]
+
+  // Each caller is answered once, and only after that commit. It hears its own lift's position, or
+  // else the commit's error.
+  claim Commits.reply.calls.size == calls.size
+  claim before Commits.reply(ticket, heard) {
+    index = Commits.reply.calls.size
+    calls.get(index) is some(call) and ticket == call.0 and match heard {
+      :confirmed(position) =>
+        LiftLog.commit returned _ and position == old log.end.lift_count + index + 1
+      :failed(error) => any LiftLog.commit failed cause { cause == error }
+      :stopped_waiting => false
+    }
+  }
+
+  batch = calls.map(((_, lift)) => lift)
+
+  // A cancel mustn't interrupt the sync, which would block a log that has nothing wrong with it.
+  answers = tasks.uncanceled(forever, () => answer(edit log, batch))
+  for index, (ticket, _) in calls { Commits.reply(ticket, answers[index]) }
+}
+
 // Waits for a call, and returns it with all the others that are waiting, or none after a cancel.
-fn next_batch() -> List<(mailbox.Ticket, Lift)>? {
-  var calls: List<(mailbox.Ticket, Lift)> = [try mailbox.receive(Commits)]
+fn next_batch() -> List<Call>? {
+  // The batch has the calls that were taken from the mailbox, in order, and none was left waiting.
+  claim (result is none) == (mailbox.receive<Lift, Answer> returned none)
+  claim mailbox.receive.calls.size == 1
+  claim if result is some(calls) {
+    calls.size == Commits.try_receive.calls.size
+      and last mailbox.receive<Lift, Answer> returned some(first)
+      and calls[0] == first
+      and last Commits.try_receive returned none
+      and every index in 1..calls.size {
+        Commits.try_receive.calls[index - 1].result is some(some(call)) and call == calls[index]
+      }
+  }
+
+  claim never uses Commits.reply
+
+  var calls: List<Call> = [try mailbox.receive(Commits)]
 
   // Let the writers that were just answered send their next lifts. Otherwise they'd split into two
   // groups that take turns, with twice the syncs. Even after a cancel, the first call is served.
