@@ -2,6 +2,8 @@
 must only panic explicitly
 
 import io
+import system
+import ./file_spec { batch_at, is_whole, mark_in }
 import ./layout { Boundary, Slot }
 import ./lifts { Lift }
 
@@ -37,6 +39,28 @@ fn read_mark(file: io.File, slot: Slot) -> Boundary? {
 }
 
 pub fn read_marks(file: io.File) -> Marks {
+  claim never uses files except [files.read]
+
+  // It gives the later of the marks that can be read, and the spare slot is the other one.
+  claim every contents: List<u8> {
+    if succeeds and io.holds(file.name, contents) {
+      (any slot: Slot {
+        slot != result.spare and mark_in(contents, slot) == result.synced
+      })
+        and match mark_in(contents, result.spare) {
+          some(earlier) => earlier.offset <= result.synced.offset and not result.has_unreadable
+          none => result.has_unreadable
+        }
+    }
+  }
+
+  // One good mark is enough.
+  claim every contents: List<u8> {
+    if fails Damage and io.holds(file.name, contents) {
+      every slot: Slot { mark_in(contents, slot) is none }
+    }
+  }
+
   match (read_mark(file, :first), read_mark(file, :second)) {
     (some(first), some(second)) if first.offset >= second.offset => Marks {
       synced: first,
@@ -52,6 +76,20 @@ pub fn read_marks(file: io.File) -> Marks {
 // Reads the batch at `at`, and moves `at` past it. After a failure, `input` is just past whichever
 // part of the batch was wrong.
 fn read_batch(edit input: io.Reader, edit at: Boundary, file_size: Size) -> List<Lift> {
+  proved require input.position() == at.offset and input.end == system.no_limit
+
+  claim input.name == old input.name and input.end == old input.end
+  claim if succeeds { input.position() == at.offset } else { at == old at }
+  claim every contents: List<u8> {
+    if io.holds(old input.name, contents) and contents.size == file_size {
+      if succeeds {
+        batch_at(contents, old at) is some(batch) and batch.lifts == result and batch.end == at
+      } else {
+        fails io.Error or batch_at(contents, old at) is none
+      }
+    }
+  }
+
   if input.fill(layout.header_size) < layout.header_size { fail Problem.cut_short }
   header = layout.decode_header(input.buffered()[..layout.header_size]) else fail Problem.bad_header
   if header.lifts_before != at.lift_count { fail Problem.misplaced }
@@ -72,6 +110,20 @@ fn read_batch(edit input: io.Reader, edit at: Boundary, file_size: Size) -> List
 // anything wrong with it is `Damage`. No lift of a damaged batch is passed on, nor any after it.
 // Returns how many bytes follow the mark.
 pub fn read_confirmed(file: io.File, synced: Boundary, visit: fn(Position, Lift)) -> Size {
+  claim never uses files except [files.read]
+
+  // It passes a file just when whole batches run from the start to exactly the mark.
+  claim every contents: List<u8> {
+    if io.holds(file.name, contents) and not fails io.Error(_) {
+      succeeds
+        == (contents.size >= layout.start.offset and is_whole(contents, layout.start, synced))
+    }
+  }
+
+  claim every contents: List<u8> {
+    if succeeds and io.holds(file.name, contents) { result == contents.size - synced.offset }
+  }
+
   file_size = file.size()
   if file_size < layout.start.offset {
     fail Damage { at: Boundary { offset: file_size, lift_count: 0 }, problem: :cut_short }
@@ -79,6 +131,15 @@ pub fn read_confirmed(file: io.File, synced: Boundary, visit: fn(Position, Lift)
 
   var at = layout.start, input = file.reader(at: at.offset)
   while at.offset < synced.offset {
+    invariant input.name == file.name and input.end == system.no_limit
+    invariant input.position() == at.offset
+    invariant every contents: List<u8> {
+      if io.holds(file.name, contents) {
+        contents.size == file_size
+          and is_whole(contents, layout.start, synced) == is_whole(contents, at, synced)
+      }
+    }
+
     lifts_before = at.lift_count
     lifts = read_batch(edit input, edit at, file_size) catch Problem(problem) {
       fail Damage { at, problem }
@@ -101,6 +162,9 @@ pub fn end_of_whole_batches(file: io.File, synced: Boundary) -> Boundary {
   file_size = file.size()
   var at = synced, input = file.reader(at: at.offset)
   while at.offset < file_size {
+    invariant input.name == file.name and input.end == system.no_limit
+    invariant input.position() == at.offset
+
     _ = read_batch(edit input, edit at, file_size) catch Problem(problem) {
       // Nothing is written after a batch until it has been synced, so only the last can be torn.
       is_followed = match problem {

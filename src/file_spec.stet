@@ -1,0 +1,48 @@
+// What the bytes of a log file mean, for claims. None of this is built. It's kept apart from
+// history.stet, which is proved against it, so that one slip can't change both.
+import ./layout { Boundary, Slot, header_size, mark_size }
+import ./lifts { Lift }
+
+// No list in memory is longer than this.
+const longest_list = 1 << 48
+
+pub spec fn mark_in(contents: [u8], slot: Slot) -> Boundary? {
+  if slot.offset + mark_size > contents.size { return none }
+  layout.decode_mark(contents[slot.offset..slot.offset + mark_size])
+}
+
+pub spec fn header_at(contents: [u8], offset: Int) -> layout.Header? {
+  if offset < 0 or offset + header_size > contents.size { return none }
+  layout.decode_header(contents[offset..offset + header_size])
+}
+
+pub data Batch { lifts: List<Lift>, end: Boundary }
+
+// The whole batch that starts at `at`: all there, intact, and following from the lifts before it.
+pub spec fn batch_at(contents: [u8], at: Boundary) -> Batch? {
+  claim if result is some(batch) {
+    at.offset < batch.end.offset <= contents.size
+      and batch.end.lift_count == at.lift_count + batch.lifts.size
+  }
+
+  header = try header_at(contents, at.offset)
+  end = at.offset + header_size + header.body_size
+  if header.lifts_before != at.lift_count or end > contents.size { return none }
+  if header.body_size > longest_list { return none }
+  lifts = try layout.decode_body(header, contents[at.offset + header_size..end])
+  Batch {
+    lifts,
+    end: Boundary { offset: try Size.of(end), lift_count: try Size.of(at.lift_count + lifts.size) },
+  }
+}
+
+// Whether there's nothing but whole batches from `from` to `to`.
+pub spec fn is_whole(contents: [u8], from: Boundary, to: Boundary) -> Bool {
+  claim if result {
+    from == to or (from.offset < to.offset <= contents.size and from.lift_count <= to.lift_count)
+  }
+
+  decreases contents.size - from.offset
+
+  from == to or (batch_at(contents, from) is some(batch) and is_whole(contents, batch.end, to))
+}
