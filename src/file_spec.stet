@@ -46,3 +46,18 @@ pub spec fn is_whole(contents: [u8], from: Boundary, to: Boundary) -> Bool {
 
   from == to or (batch_at(contents, from) is some(batch) and is_whole(contents, batch.end, to))
 }
+
+// The lift at this position, if it's in the run of whole batches that starts at `from`.
+pub spec fn lift_at(contents: [u8], from: Boundary, position: Int) -> Lift? {
+  decreases contents.size - from.offset
+
+  batch = try batch_at(contents, from)
+  if position > batch.end.lift_count { return lift_at(contents, batch.end, position) }
+  batch.lifts.get(position - from.lift_count - 1)
+}
+
+pub proof fn whole_runs_join(contents: [u8], from: Boundary, middle: Boundary, to: Boundary) {
+  require is_whole(contents, from, middle), is_whole(contents, middle, to)
+
+  claim is_whole(contents, from, to)
+}

@@ -3,7 +3,7 @@ must only panic explicitly
 
 import io
 import system
-import ./file_spec { batch_at, is_whole, mark_in }
+import ./file_spec { batch_at, is_whole, lift_at, mark_in }
 import ./layout { Boundary, Slot }
 import ./lifts { Lift }
 
@@ -78,8 +78,16 @@ pub fn read_marks(file: io.File) -> Marks {
 fn read_batch(edit input: io.Reader, edit at: Boundary, file_size: Size) -> List<Lift> {
   proved require input.position() == at.offset and input.end == system.no_limit
 
+  claim never fails Problem.wrong_mark
   claim input.name == old input.name and input.end == old input.end
-  claim if succeeds { input.position() == at.offset } else { at == old at }
+  claim if succeeds {
+    input.position() == at.offset
+      and at.offset > old at.offset
+      and at.lift_count == old at.lift_count + result.size
+  } else {
+    at == old at
+  }
+
   claim every contents: List<u8> {
     if io.holds(old input.name, contents) and contents.size == file_size {
       if succeeds {
@@ -124,6 +132,29 @@ pub fn read_confirmed(file: io.File, synced: Boundary, visit: fn(Position, Lift)
     if succeeds and io.holds(file.name, contents) { result == contents.size - synced.offset }
   }
 
+  // Damage is reported where the whole batches stop, or else where they miss the mark.
+  claim every contents: List<u8> {
+    if fails Damage(damage)
+        and io.holds(file.name, contents)
+        and contents.size >= layout.start.offset {
+      is_whole(contents, layout.start, damage.at)
+        and if damage.problem is :wrong_mark {
+          damage.at.offset >= synced.offset and damage.at != synced
+        } else {
+          batch_at(contents, damage.at) is none
+        }
+    }
+  }
+
+  // The lifts that are passed on are the file's, in order from 1, and none is left out.
+  claim before pass_on(position, lift, _) {
+    position == pass_on.calls.size + 1 and every contents: List<u8> {
+      if io.holds(file.name, contents) { lift_at(contents, layout.start, position) == lift }
+    }
+  }
+
+  claim if succeeds { pass_on.calls.size == synced.lift_count }
+
   file_size = file.size()
   if file_size < layout.start.offset {
     fail Damage { at: Boundary { offset: file_size, lift_count: 0 }, problem: :cut_short }
@@ -137,20 +168,43 @@ pub fn read_confirmed(file: io.File, synced: Boundary, visit: fn(Position, Lift)
       if io.holds(file.name, contents) {
         contents.size == file_size
           and is_whole(contents, layout.start, synced) == is_whole(contents, at, synced)
+          and is_whole(contents, layout.start, at)
+          and every position: Position {
+            if position > at.lift_count {
+              lift_at(contents, layout.start, position) == lift_at(contents, at, position)
+            }
+          }
       }
     }
+
+    invariant pass_on.calls.size == at.lift_count
+
+    spec batch_start = at
 
     lifts_before = at.lift_count
     lifts = read_batch(edit input, edit at, file_size) catch Problem(problem) {
       fail Damage { at, problem }
     }
 
-    for index, lift in lifts { visit(lifts_before + index + 1, lift) }
+    prove every contents: List<u8> {
+      if io.holds(file.name, contents) { is_whole(contents, layout.start, at) }
+    } by {
+      file_spec.whole_runs_join(contents, layout.start, batch_start, at)
+    }
+
+    for index, lift in lifts {
+      invariant pass_on.calls.size == lifts_before + index
+
+      pass_on(lifts_before + index + 1, lift, visit)
+    }
   }
 
   if at != synced { fail Damage { at, problem: :wrong_mark } }
   file_size - at.offset
 }
+
+// A claim can name this function's calls, but not a callback's, so always call `visit` through it.
+fn pass_on(position: Position, lift: Lift, visit: fn(Position, Lift)) { visit(position, lift) }
 
 // Returns the end of the last whole batch after the mark `synced`, or `synced` if there's none.
 // Such a batch may have been confirmed, since a power cut can lose the newest mark.

@@ -164,6 +164,17 @@ pub fn LiftLog.close(take self) {
 // Passes each confirmed lift to `visit`, in order, and returns how many bytes follow the last of
 // them. It changes nothing and takes no lock, since what a mark covers is never written again.
 pub fn read(folder: Path, visit: fn(Position, Lift)) -> Size {
+  claim never uses files except [files.read]
+  claim history.read_confirmed.calls.size <= 1
+  claim before history.read_confirmed(file, synced, _) {
+    file.name == file_in(folder).display()
+      and last history.read_marks(marked) returned marks
+      and marked.name == file.name
+      and synced == marks.synced
+  }
+
+  claim if succeeds { history.read_confirmed returned _ }
+
   file = io.open(file_in(folder))
   history.read_confirmed(file, history.read_marks(file).synced, visit)
 }
