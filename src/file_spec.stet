@@ -47,6 +47,20 @@ pub spec fn is_whole(contents: [u8], from: Boundary, to: Boundary) -> Bool {
   from == to or (batch_at(contents, from) is some(batch) and is_whole(contents, batch.end, to))
 }
 
+// Whether a later batch was begun behind the one at `at`. If that one's header is good, any byte
+// past its body shows it. If not, it takes a header that counts more lifts.
+pub spec fn is_followed(contents: [u8], at: Boundary) -> Bool {
+  if header_at(contents, at.offset) is some(own) and own.lifts_before == at.lift_count {
+    at.offset + header_size + own.body_size < contents.size
+  } else {
+    any offset in at.offset..contents.size { is_later_header(contents, offset, at) }
+  }
+}
+
+pub spec fn is_later_header(contents: [u8], offset: Int, at: Boundary) -> Bool {
+  header_at(contents, offset) is some(header) and header.lifts_before > at.lift_count
+}
+
 // The lift at this position, if it's in the run of whole batches that starts at `from`.
 pub spec fn lift_at(contents: [u8], from: Boundary, position: Int) -> Lift? {
   decreases contents.size - from.offset
@@ -60,4 +74,17 @@ pub proof fn whole_runs_join(contents: [u8], from: Boundary, middle: Boundary, t
   require is_whole(contents, from, middle), is_whole(contents, middle, to)
 
   claim is_whole(contents, from, to)
+}
+
+// No whole batch lies just past the point at which the whole batches stop.
+pub proof fn the_longest_run_has_every_batch(
+  contents: [u8],
+  from: Boundary,
+  to: Boundary,
+  end: Boundary,
+) {
+  require is_whole(contents, from, to), is_whole(contents, from, end)
+  require batch_at(contents, end) is none
+
+  claim is_whole(contents, to, end)
 }

@@ -3,7 +3,7 @@ must only panic explicitly
 
 import io
 import system
-import ./file_spec { batch_at, is_whole, lift_at, mark_in }
+import ./file_spec { batch_at, header_at, is_followed, is_later_header, is_whole, lift_at, mark_in }
 import ./layout { Boundary, Slot }
 import ./lifts { Lift }
 
@@ -98,6 +98,25 @@ fn read_batch(edit input: io.Reader, edit at: Boundary, file_size: Size) -> List
     }
   }
 
+  claim every contents: List<u8> {
+    if fails Problem(problem)
+        and io.holds(old input.name, contents)
+        and contents.size == file_size {
+      if header_at(contents, at.offset) is some(header) and header.lifts_before == at.lift_count {
+        end = at.offset + layout.header_size + header.body_size
+        if end > file_size {
+          problem is :cut_short
+        } else {
+          problem is :bad_body and input.position() == end
+        }
+      } else if at.offset + layout.header_size > file_size {
+        problem is :cut_short
+      } else {
+        problem is :bad_header | :misplaced
+      }
+    }
+  }
+
   if input.fill(layout.header_size) < layout.header_size { fail Problem.cut_short }
   header = layout.decode_header(input.buffered()[..layout.header_size]) else fail Problem.bad_header
   if header.lifts_before != at.lift_count { fail Problem.misplaced }
@@ -110,7 +129,7 @@ fn read_batch(edit input: io.Reader, edit at: Boundary, file_size: Size) -> List
   input.skip(header.body_size)
   lifts = body else fail Problem.bad_body
 
-  at = at.after(batch_size, lifts.size) else fail Problem.misplaced
+  at = at.after(batch_size, lifts.size) else fail Problem.bad_body
   lifts
 }
 
@@ -213,22 +232,55 @@ pub fn end_of_whole_batches(file: io.File, synced: Boundary) -> Boundary {
     result.offset >= synced.offset and result.lift_count >= synced.lift_count
   }
 
+  claim never uses files except [files.read]
+
+  // It takes in every whole batch and no part of another, and no batch was begun behind the rest.
+  claim every contents: List<u8> {
+    if succeeds and io.holds(file.name, contents) {
+      is_whole(contents, synced, result)
+        and batch_at(contents, result) is none
+        and not is_followed(contents, result)
+    }
+  }
+
+  // It only finds damage in a broken batch that isn't the last.
+  claim every contents: List<u8> {
+    if fails Damage(damage) and io.holds(file.name, contents) {
+      is_whole(contents, synced, damage.at)
+        and batch_at(contents, damage.at) is none
+        and is_followed(contents, damage.at)
+    }
+  }
+
   file_size = file.size()
   var at = synced, input = file.reader(at: at.offset)
   while at.offset < file_size {
     invariant input.name == file.name and input.end == system.no_limit
     invariant input.position() == at.offset
 
+    invariant every contents: List<u8> {
+      if io.holds(file.name, contents) {
+        contents.size == file_size and is_whole(contents, synced, at)
+      }
+    }
+
+    spec batch_start = at
     _ = read_batch(edit input, edit at, file_size) catch Problem(problem) {
       // Nothing is written after a batch until it has been synced, so only the last can be torn.
-      is_followed = match problem {
+      has_later_batch = match problem {
         :bad_body => input.position() < file_size
         :bad_header | :misplaced => has_later_header(file, at)
         else => false
       }
 
-      if is_followed { fail Damage { at, problem } }
+      if has_later_batch { fail Damage { at, problem } }
       return at
+    }
+
+    prove every contents: List<u8> {
+      if io.holds(file.name, contents) { is_whole(contents, synced, at) }
+    } by {
+      file_spec.whole_runs_join(contents, synced, batch_start, at)
     }
   }
 
@@ -238,9 +290,31 @@ pub fn end_of_whole_batches(file: io.File, synced: Boundary) -> Boundary {
 // Returns whether the header of a later batch than the one at `at` is anywhere from there on.
 // Without its own header, nothing says where that batch ends, so every offset is tried.
 fn has_later_header(file: io.File, at: Boundary) -> Bool {
+  claim every contents: List<u8> {
+    if succeeds and io.holds(file.name, contents) {
+      result == any offset in at.offset..contents.size { is_later_header(contents, offset, at) }
+    }
+  }
+
   var input = file.reader(at: at.offset)
   while input.fill(layout.header_size) >= layout.header_size {
+    invariant input.name == file.name and input.end == system.no_limit
+    invariant input.position() >= at.offset
+    invariant every contents: List<u8> {
+      if io.holds(file.name, contents) {
+        every offset in at.offset..input.position() { not is_later_header(contents, offset, at) }
+      }
+    }
+
     header = layout.decode_header(input.buffered()[..layout.header_size])
+    prove every contents: List<u8> {
+      if io.holds(file.name, contents) {
+        header_at(contents, input.position()) == header
+          and is_later_header(contents, input.position(), at)
+            == (header is some(found) and found.lifts_before > at.lift_count)
+      }
+    }
+
     if header is some(found) and found.lifts_before > at.lift_count { return true }
     input.skip(1)
   }
