@@ -56,6 +56,15 @@ pub fn create_if_missing(folder: Path) {
 // Runs recovery, which is the only way to get a log that isn't blocked. Fails with `InUse` if the
 // log is already open for writing, here or in another process.
 pub fn LiftLog.open(folder: Path) -> LiftLog {
+  // Recovery runs under the lock, and the next batch goes where it says that the log ends.
+  claim before recovery.recover(path) { io.lock returned _ and path == file_in(folder) }
+  claim if succeeds {
+    not result.is_blocked
+      and any recovery.recover returned recovered { result.end == recovered.end }
+  }
+
+  claim never uses files except [io.lock, recovery.recover]
+
   lock = io.lock("{folder}/", wait: 0s) catch io.Error { reason: :busy, .. } { fail InUse {} }
   recovery.Recovered { file, end, report } = recovery.recover(file_in(folder))
   LiftLog { lock, file, end, recovery: report }

@@ -3,6 +3,7 @@
 must only panic explicitly
 
 import io
+import ./file_spec { is_whole }
 import ./history
 import ./layout { Boundary }
 
@@ -15,6 +16,30 @@ pub data Report {
 
 pub data Recovered { file: io.File, end: Boundary, report: Report }
 
+spec fn is_the_mark(boundary: Boundary) -> Bool {
+  last history.read_marks returned marks and boundary == marks.synced
+}
+
+spec fn is_the_end(boundary: Boundary) -> Bool {
+  last history.end_of_whole_batches returned end and boundary == end
+}
+
+spec fn is_all_synced() -> Bool {
+  (after io.File.resize returned _ { io.File.sync returned _ })
+    and after io.File.write_at returned _ { io.File.sync returned _ }
+}
+
+// Whether this many bytes take in every whole batch that the file has.
+spec fn keeps_every_batch(path: Path, size: Int) -> Bool {
+  every contents: List<u8> {
+    every end: Boundary {
+      if io.holds(path.display(), contents) and is_whole(contents, layout.start, end) {
+        end.offset <= size
+      }
+    }
+  }
+}
+
 // The caller has to keep other writers out. If this finds `Damage`, it has changed nothing.
 pub fn recover(path: Path) -> Recovered {
   // Nothing is changed until confirmed history has been checked, and none of that is cut off.
@@ -24,6 +49,64 @@ pub fn recover(path: Path) -> Recovered {
 
   claim before io.File.write_at(_, _, _) { history.read_confirmed returned _ }
   claim before replace_with_copy(_, _, _, _) { history.read_confirmed returned _ }
+
+  // Both checks are of this file, and go by its own marks.
+  claim history.read_marks.calls.size <= 1
+  claim before history.read_marks(file) { file.name == path.display() }
+  claim before history.read_confirmed(file, synced, _) {
+    file.name == path.display() and is_the_mark(synced)
+  }
+
+  claim before history.end_of_whole_batches(file, synced) {
+    file.name == path.display() and is_the_mark(synced)
+  }
+
+  // The file is only copied or cut at the end of its whole batches, as found since it last changed.
+  claim before replace_with_copy(file, to, synced, end) {
+    file.name == path.display() and to == path and is_the_mark(synced) and is_the_end(end)
+  }
+
+  claim before io.File.resize(_, size) {
+    last history.end_of_whole_batches returned end
+      and size == end.offset
+      and after replace_with_copy returned _ { history.end_of_whole_batches returned _ }
+  }
+
+  // The harm: no whole batch, which may have been confirmed, is left out of the copy or cut off.
+  claim before replace_with_copy(_, _, _, end) { keeps_every_batch(path, end.offset) }
+  claim before io.File.resize(_, size) { replace_with_copy called or keeps_every_batch(path, size) }
+
+  // A batch after the mark may be one whose sync failed, so it's never marked where it lies.
+  claim before io.File.write_at(_, _, _) {
+    replace_with_copy returned _
+      or every history.end_of_whole_batches(_, synced) returned end { end == synced }
+  }
+
+  // The end is written to the spare slot and then to the other, each time with all before it
+  // synced.
+  claim before io.File.write_at(_, at, data) {
+    io.sync_parent returned _
+      and io.File.resize returned _
+      and is_all_synced()
+      and layout.decode_mark(data) is some(mark)
+      and is_the_end(mark)
+      and last history.read_marks returned marks
+      and any slot: layout.Slot {
+        at == slot.offset and (slot == marks.spare) == (io.File.write_at.calls.size == 0)
+      }
+  }
+
+  claim if succeeds {
+    io.File.write_at.calls.size == 2
+      and is_all_synced()
+      and is_the_end(result.end)
+      and result.report.lift_count == result.end.lift_count
+  }
+
+  claim if fails history.Damage(_) {
+    io.File.resize never called and io.File.write_at never called
+  }
+
   claim never uses files except [
     files.read,
     io.open_to_write,
@@ -39,6 +122,17 @@ pub fn recover(path: Path) -> Recovered {
   bytes_after_mark = history.read_confirmed(file, marks.synced, (_, _) => {})
 
   var end = history.end_of_whole_batches(file, marks.synced)
+  prove every contents: List<u8> {
+    every other: Boundary {
+      if io.holds(path.display(), contents) and is_whole(contents, layout.start, other) {
+        other.offset <= end.offset
+      }
+    }
+  } by {
+    file_spec.whole_runs_join(contents, layout.start, marks.synced, end)
+    file_spec.the_longest_run_has_every_batch(contents, layout.start, other, end)
+  }
+
   if end != marks.synced or marks.has_unreadable {
     file = replace_with_copy(file, path, marks.synced, end)
 
