@@ -78,6 +78,11 @@ pub fn decode_mark(mark: [u8]) -> Boundary? {
 
 // Returns all that comes before the first batch, with this mark in both slots.
 pub fn mark_blocks(synced: Boundary) -> List<u8> {
+  claim result.size == first_batch_offset
+  claim every slot: Slot {
+    decode_mark(result[slot.offset..slot.offset + mark_size]) == synced
+  }
+
   var block = encode_mark(synced)
   block.grow_to(block_size, 0)
   block + block

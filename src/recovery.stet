@@ -3,6 +3,7 @@
 must only panic explicitly
 
 import io
+import system
 import ./file_spec { is_whole }
 import ./history
 import ./layout { Boundary }
@@ -169,11 +170,65 @@ pub fn recover(path: Path) -> Recovered {
 // disk, and neither another sync nor writing it again would put it there. Only a new file is safe
 // in both cases. It also has two good marks, so that one is left if the other is torn.
 fn replace_with_copy(file: io.File, path: Path, synced: Boundary, end: Boundary) -> io.File {
-  size = Size.of(end.offset - layout.start.offset) else panic("batches come after the marks")
-  io.save_with(path, add => {
-    add(layout.mark_blocks(synced))
-    file.read_with(at: layout.start.offset, max_bytes: size, add)
-  })
+  // The file is only replaced by a durable save of one whole copy.
+  claim before io.save_with(to, durable, _) { to == path and durable }
+  claim write_copy.calls.size <= 1
+  claim before write_copy(from, mark, upto, _) {
+    from.name == file.name and mark == synced and upto == end
+  }
+
+  claim if succeeds {
+    io.save_with returned _ and write_copy returned _ and result.name == path.display()
+  }
+
+  claim never uses files except [files.read, io.save_with, io.open_to_write]
+
+  io.save_with(path, add => write_copy(file, synced, end, add))
 
   io.open_to_write(path, create: false)
+}
+
+// Passes `add` a log that has the mark `synced`, and the file's batches up to `end`.
+fn write_copy(file: io.File, synced: Boundary, end: Boundary, add: fn([u8]) fails io.Error) {
+  claim never uses files except [files.read, add]
+
+  // The marks come first. Each piece after them starts where the last ended, and is what the file
+  // has at that offset.
+  claim before add_piece(offset, piece, _) {
+    if add_piece called {
+      last add_piece returned size and offset == size and every contents: List<u8> {
+        if io.holds(file.name, contents) { appears_at(contents, piece, offset) }
+      }
+    } else {
+      offset == 0 and piece == layout.mark_blocks(synced)
+    }
+  }
+
+  // A copy that would be too short fails, and so never replaces the file.
+  claim if succeeds {
+    last add_piece returned size and size == end.offset and add_piece never failed
+  }
+
+  var size = add_piece(0, layout.mark_blocks(synced), add)
+  if end.offset < size { panic("batches come after the marks") }
+  var input = file.reader(at: size)
+  while size < end.offset {
+    invariant input.name == file.name and input.end == system.no_limit
+    invariant input.position() == size and size <= end.offset
+    invariant last add_piece returned added and added == size
+
+    if input.fill(1) == 0 { fail file.error(:changed) }
+    piece_size = min(input.buffered().size, end.offset - size)
+    size = add_piece(size, input.buffered()[..piece_size], add)
+    input.skip(piece_size)
+  }
+}
+
+// Returns the copy's new size. A claim can name this function's calls, but not a callback's, so
+// always call `add` through it.
+fn add_piece(offset: Size, piece: [u8], add: fn([u8]) fails io.Error) -> Size {
+  claim if succeeds { result == offset + piece.size }
+
+  add(piece)
+  offset + piece.size
 }

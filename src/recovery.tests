@@ -104,3 +104,25 @@ test "the tests above try every step of recovery" {
   _ = recover("log")
   expect Disk.changes_tried - changes_before < 18
 }
+
+test "a copy that takes many reads is faithful" {
+  log = sample_log([9000, 9000, 2], marked: 2)
+  io.save("log", log.bytes + [7, 7, 7])
+  expect recover("log").report
+    == Report { ..report_of(18_002), unmarked_lifts: 2, dropped_bytes: 3 }
+  expect_settled(log)
+}
+
+test "a file that has lost its end since it was checked isn't replaced by a short copy" {
+  log = sample_log([2, 3], marked: 1)
+  shorter =
+    log.bytes[..each(100, layout.start.offset, log.boundaries[1].offset, log.bytes.size - 1)]
+  io.save("log", shorter)
+  expect replace_with_copy(
+    io.open("log"),
+    "log",
+    log.boundaries[1],
+    log.boundaries[2],
+  ) fails io.Error { reason: :changed, .. }
+  expect io.read("log") == shorter
+}
