@@ -48,6 +48,8 @@ pub fn file_in(folder: Path) -> Path { "{folder}/lifts.log" }
 
 // Makes an empty log, unless the folder has one already.
 pub fn create_if_missing(folder: Path) {
+  claim never uses files except [files.read, io.make_folders, io.save_new]
+
   io.make_folders(folder)
   if io.exists(file_in(folder)) { return }
   io.save_new(file_in(folder), layout.empty_log()) catch io.Error { reason: :exists, .. } {}
@@ -166,6 +168,7 @@ fn LiftLog.cut_back(self) -> Bool {
 // Saves the last batch's mark. Confirmed lifts are safe even if this fails or is never called.
 pub fn LiftLog.close(take self) {
   claim io.File.sync.calls.size == if old @is_blocked { 0 } else { 1 }
+  claim never uses files except [io.File.sync]
 
   if not @is_blocked { @file.sync() }
 }

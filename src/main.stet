@@ -2,8 +2,21 @@
 import cli
 import io
 import ./consoles { WriterCount }
+import ./group_commit
 import ./history { Damage }
 import ./lift_log { LiftLog }
+
+// No command gets around the functions whose claims keep the log safe.
+claim never uses files except [
+  files.read,
+  lift_log.create_if_missing,
+  LiftLog.open,
+  LiftLog.commit,
+  LiftLog.close,
+]
+
+claim never uses group_commit.Commits.reply except [group_commit.serve_batch]
+claim never uses LiftLog.commit except [group_commit.serve_batch]
 
 // Keeps a crash-safe log of crane lifts in a folder.
 type Command =
