@@ -1,0 +1,188 @@
+#!/usr/bin/env python3
+# Runs the built program under strace, to see the order of its real writes, syncs and answers. A
+# kill can't show a missing sync, since the system keeps what was written.
+import os
+import re
+import shutil
+import struct
+import subprocess
+from dataclasses import dataclass
+
+PROGRAM = os.environ["PROGRAM"]
+LOG = "site/lifts.log"
+FIRST_BATCH_OFFSET = 8192
+TRACED = "/^(p?write.*|f(data)?sync|ftruncate.*|rename.*)$"
+
+# What recovery does to a sound log, and to one that it has to copy.
+RECOVERY = "sync_folder cut sync mark sync mark sync "
+RECOVERY_BY_COPY = f"(write_copy )+sync_copy rename sync_folder {RECOVERY}"
+
+
+@dataclass
+class Call:
+    step: str  # a word from `name_step`
+    began: int  # the lines of the trace at which it began and ended
+    ended: int
+    failed: bool
+    data: bytes
+    offset: int  # where it wrote or cut
+
+
+@dataclass
+class Run:
+    exit_code: int
+    answers: list
+    errors: list
+    calls: list
+
+    # The calls on the log and its folder, each followed by a space, with ! after one that failed.
+    def steps(self):
+        return "".join(f"{c.step}{'!' * c.failed} " for c in self.calls if c.step != "answer")
+
+
+def from_hex(text):
+    return bytes.fromhex(text.replace("\\x", ""))
+
+
+def name_step(name, path, offset):
+    kind = "sync" if "sync" in name else "cut" if "truncate" in name else "write"
+    if name.startswith("rename"):
+        return "rename"
+    if path == "answers":
+        return "answer"
+    if path == LOG and kind == "write":
+        return "batch" if offset >= FIRST_BATCH_OFFSET else "mark"
+    if path == LOG:
+        return kind
+    if path == "site":
+        return f"{kind}_folder"
+    return f"{kind}_copy" if path.startswith("site/") else None
+
+
+def parse_trace(lines):
+    calls, unfinished = [], {}
+    for number, line in enumerate(lines):
+        thread, text = line.split(maxsplit=1)
+        began = number
+        if text.endswith(" <unfinished ...>"):
+            unfinished[thread] = (number, text.removesuffix(" <unfinished ...>"))
+            continue
+        if text.startswith("<..."):
+            began, first_half = unfinished.pop(thread)
+            text = first_half + text.partition("resumed>")[2]
+        if text.startswith(("+++", "---")):
+            continue
+
+        name, file, rest, result = re.fullmatch(r"(\w+)\(\w+<(.*?)>(.*)\) += (.*)", text).groups()
+        quoted, last_number = re.search(r'"(.*?)"', rest), re.search(r", (\d+)$", rest)
+        offset = int(last_number[1]) if last_number else None
+        step = name_step(name, os.path.relpath(from_hex(file).decode()), offset)
+        if step:
+            data = from_hex(quoted[1]) if quoted else b""
+            calls.append(Call(step, began, number, not result[0].isdigit(), data, offset))
+    return calls
+
+
+def run_traced(arguments, lines=(), options=()):
+    with open("input", "wb") as file:
+        file.writelines(line + b"\n" for line in lines)
+    strace = ["strace", "-f", "-y", "-xx", "-s", "1000000", "-o", "trace", "-e", f"trace={TRACED}"]
+    with open("input") as stdin, open("answers", "w") as stdout:
+        done = subprocess.run(
+            [*strace, *options, PROGRAM, *arguments],
+            stdin=stdin,
+            stdout=stdout,
+            stderr=subprocess.PIPE,
+            timeout=60,
+        )
+    with open("answers", "rb") as answers, open("trace") as trace:
+        calls = parse_trace(trace.read().splitlines())
+        return Run(done.returncode, answers.read().splitlines(), done.stderr.splitlines(), calls)
+
+
+def output_of(*arguments, lines=()):
+    text = b"\n".join(lines)
+    done = subprocess.run([PROGRAM, *arguments], input=text, capture_output=True, check=True)
+    return done.stdout.splitlines()
+
+
+# Each lift has a crane of its own, so that its name shows which write it was in.
+def lifts(first, last):
+    return [b"Crane-%04d,%d,2027-01-06T08:30:00.000Z" % (n, n) for n in range(first, last + 1)]
+
+
+# Makes a new log with a few lifts, and returns their answers.
+def start_log():
+    shutil.rmtree("site", ignore_errors=True)
+    return output_of("append", "site", "--writers", "1", lines=lifts(9001, 9003))
+
+
+def first_after(run, step, earlier):
+    return next(c for c in run.calls if c.step == step and c.began > earlier.ended)
+
+
+# Each answer has to follow the write of its own lift, a good sync, and a mark that covers it.
+def expect_answers_follow_syncs(run):
+    printed = []
+    for answer in (c for c in run.calls if c.step == "answer" and not c.failed):
+        for line in answer.data.splitlines():
+            position, crane = line.split(b",")[:2]
+            [batch] = [c for c in run.calls if c.step == "batch" and crane in c.data]
+            sync = first_after(run, "sync", batch)
+            mark = first_after(run, "mark", sync)
+            assert not (batch.failed or sync.failed or mark.failed), line
+            assert mark.ended < answer.began, line
+
+            [lifts_before] = struct.unpack_from("<Q", batch.data)
+            end, lift_count = struct.unpack_from("<QQ", mark.data, 8)
+            assert end == batch.offset + len(batch.data), line
+            assert lifts_before < int(position) <= lift_count, line
+            printed.append(line)
+    assert printed == run.answers
+
+
+def expect_steps(run, pattern):
+    assert re.fullmatch(pattern, run.steps()), f"expected {pattern}, but got {run.steps()}"
+
+
+def test_the_order_of_a_commit(writers):
+    earlier = start_log()
+    run = run_traced(["append", "site", "--writers", str(writers)], lifts(1, 200))
+    assert run.exit_code == 0 and len(run.answers) == 200
+    expect_steps(run, f"{RECOVERY}(batch sync mark )+sync ")
+    expect_answers_follow_syncs(run)
+    assert sorted(output_of("read", "site")) == sorted(earlier + run.answers)
+
+    # Recovery leaves the same mark in both slots, and the commits then take them in turn.
+    slots = [c.offset for c in run.calls if c.step == "mark"]
+    assert sorted(slots[:2]) == [0, 4096]
+    assert slots[2:] == [n % 2 * 4096 for n in range(len(slots) - 2)]
+
+
+def spoil_the_later_mark():
+    with open(LOG, "r+b") as file:
+        file.write(b"torn")
+
+
+def test_the_order_of_a_recovery():
+    earlier = start_log()
+    spoil_the_later_mark()
+    run = run_traced(["recover", "site"])
+    assert run.exit_code == 0 and b"liftlog: lifts kept from after the last mark: 1" in run.errors
+    expect_steps(run, RECOVERY_BY_COPY)
+    assert output_of("read", "site") == earlier
+    expect_steps(run_traced(["read", "site"]), "")
+
+
+def can_trace():
+    return shutil.which("strace") and subprocess.call(["strace", "-o", "trace", "true"]) == 0
+
+
+if not can_trace():
+    with open(os.environ["SKIP_FILE"], "w") as file:
+        file.write("strace is missing, or isn't allowed to trace")
+    raise SystemExit
+
+for writers in (1, 8, 200):
+    test_the_order_of_a_commit(writers)
+test_the_order_of_a_recovery()
