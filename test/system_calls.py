@@ -1,6 +1,6 @@
 #!/usr/bin/env python3
-# Runs the built program under strace, to see the order of its real writes, syncs and answers. A
-# kill can't show a missing sync, since the system keeps what was written.
+# Runs the built program under strace, to see the order of its real writes, syncs and answers, and
+# to make them fail. A kill can't show a missing sync, since the system keeps what was written.
 import os
 import re
 import shutil
@@ -174,6 +174,78 @@ def test_the_order_of_a_recovery():
     expect_steps(run_traced(["read", "site"]), "")
 
 
+# Stet's runtime says this when a file whose sync failed is dropped, as it is if it can't be cut.
+UNCLOSED_WARNING = (
+    b"A file failed to close as it was dropped, so its last writes may be lost."
+    b" To handle that, call Disk.close. (said once an hour)"
+)
+
+
+# Appends 200 lifts while some calls on the log fail. strace counts each thread's calls separately.
+def append_with_faults(writers, *faults):
+    options = ["-P", os.path.abspath(LOG), "-P", os.path.abspath("answers")]
+    options += [f"--inject={fault}" for fault in faults]
+    return run_traced(["append", "site", "--writers", str(writers)], lifts(1, 200), options)
+
+
+def test_a_failed_commit(writers, faults, last_steps, is_cut_off):
+    earlier = start_log()
+    run = append_with_faults(writers, *faults)
+    expect_steps(run, f"cut sync mark sync mark sync (batch sync mark )+{last_steps}")
+    expect_answers_follow_syncs(run)
+
+    # Everyone in the failed batch hears why, and everyone after them is refused.
+    failed_batch = [c for c in run.calls if c.step == "batch"][-1]
+    confirmed = {answer.partition(b",")[2] for answer in run.answers}
+    in_batch, expected_errors = [], []
+    for number, lift in enumerate(lifts(1, 200), start=1):
+        if lift.partition(b",")[0] in failed_batch.data:
+            in_batch.append(lift)
+            verdict = b"not saved" if is_cut_off else b"not confirmed, but may have been saved"
+            reason = verdict + b': "site/lifts.log": the system reported an error'
+        elif lift in confirmed:
+            continue
+        else:
+            reason = b"not saved: the log is blocked until recovery has run"
+        expected_errors.append(b"liftlog: line %d: %s" % (number, reason))
+    assert in_batch and len(in_batch) < len(expected_errors) == 200 - len(run.answers)
+    expected_errors.append(b"liftlog: lines not confirmed: %d" % len(expected_errors))
+    if "cut!" in last_steps:
+        expected_errors.append(UNCLOSED_WARNING)
+    assert sorted(run.errors) == sorted(expected_errors), set(run.errors) ^ set(expected_errors)
+    assert run.exit_code == 1
+    assert sorted(output_of("read", "site")) == sorted(earlier + run.answers)
+
+    # A batch that wasn't cut off is whole here, so it's kept, but only by way of a new file.
+    later = run_traced(["append", "site"], lifts(99, 99))
+    expect_steps(later, f"{RECOVERY if is_cut_off else RECOVERY_BY_COPY}batch sync mark sync ")
+    saved = output_of("read", "site")
+    kept = [line.partition(b",")[2] for line in saved[len(earlier + run.answers) : -1]]
+    assert sorted(kept) == ([] if is_cut_off else in_batch)
+    assert later.exit_code == 0 and later.answers == saved[-1:]
+
+
+# Fails each call of this kind in turn, or kills the program at it, until a run has no more of them.
+def test_an_interrupted_append(call, fault):
+    for number in range(1, 100):
+        earlier = start_log()
+        spoil_the_later_mark()
+        options = [f"--inject={call}:{fault}:when={number}"]
+        run = run_traced(["append", "site", "--writers", "2"], lifts(1, 4), options)
+        expect_answers_follow_syncs(run)
+        if "!" in run.steps():
+            assert run.exit_code != 0, run.steps()
+            assert "batch" not in run.steps().partition("!")[2], run.steps()
+
+        output_of("recover", "site")
+        saved = output_of("read", "site")
+        assert saved[: len(earlier)] == earlier and set(run.answers) <= set(saved)
+        if run.exit_code == 0:
+            assert number > 1 and len(run.answers) == 4
+            return
+    raise AssertionError(f"{call} never stopped failing")
+
+
 def can_trace():
     return shutil.which("strace") and subprocess.call(["strace", "-o", "trace", "true"]) == 0
 
@@ -186,3 +258,16 @@ if not can_trace():
 for writers in (1, 8, 200):
     test_the_order_of_a_commit(writers)
 test_the_order_of_a_recovery()
+
+# The counts are past those of recovery, which makes one cut, two writes and three syncs.
+FAILED_SYNC, FAILED_CUT = "fsync:error=EIO:when=6", "ftruncate:error=EIO:when=2"
+FAILED_BATCH, FAILED_MARK = "pwrite64:error=EIO:when=7", "pwrite64:error=EIO:when=8"
+for writers in (1, 4):
+    test_a_failed_commit(writers, [FAILED_SYNC], "batch sync! cut sync ", is_cut_off=True)
+    test_a_failed_commit(writers, [FAILED_SYNC, FAILED_CUT], "batch sync! cut! ", is_cut_off=False)
+    test_a_failed_commit(writers, [FAILED_BATCH], "batch! cut sync ", is_cut_off=True)
+    test_a_failed_commit(writers, [FAILED_MARK], "batch sync mark! ", is_cut_off=False)
+
+for call in ("pwrite64", "fsync", "ftruncate", "/^rename"):
+    for fault in ("error=EIO", "signal=KILL"):
+        test_an_interrupted_append(call, fault)
