@@ -199,7 +199,6 @@ pub fn read_confirmed(file: io.File, synced: Boundary, visit: fn(Position, Lift)
     invariant pass_on.calls.size == at.lift_count
 
     spec batch_start = at
-
     lifts_before = at.lift_count
     lifts = read_batch(edit input, edit at, file_size) catch Problem(problem) {
       fail Damage { at, problem }
@@ -257,7 +256,6 @@ pub fn end_of_whole_batches(file: io.File, synced: Boundary) -> Boundary {
   while at.offset < file_size {
     invariant input.name == file.name and input.end == system.no_limit
     invariant input.position() == at.offset
-
     invariant every contents: List<u8> {
       if io.holds(file.name, contents) {
         contents.size == file_size and is_whole(contents, synced, at)

@@ -29,9 +29,6 @@ pub proof fn a_written_batch_is_read(
       and appears_at(contents, batch, at.offset)
       and end.offset == at.offset + batch.size
       and end.lift_count == at.lift_count + lifts.size {
-    prove contents[at.offset..at.offset + layout.header_size] == batch[..layout.header_size]
-    prove contents[at.offset + layout.header_size..end.offset] == batch[layout.header_size..]
-    prove batch_at(contents, at) is some(found) and found.lifts == lifts and found.end == end
     file_spec.whole_runs_join(contents, layout.start, at, end)
     prove every index, lift in lifts {
       lift_at(contents, layout.start, at.lift_count + index + 1) == lift
@@ -66,11 +63,6 @@ pub proof fn kept_bytes_keep_their_lifts(
   decreases earlier.size - from.offset
 
   if from != to and batch_at(earlier, from) is some(batch) {
-    body = from.offset + layout.header_size
-    prove later.get(batch.end.offset - 1) is not none
-    prove later[from.offset..body] == earlier[from.offset..body]
-    prove later[body..batch.end.offset] == earlier[body..batch.end.offset]
-    prove batch_at(later, from) == batch
     kept_bytes_keep_their_lifts(earlier, later, batch.end, to)
   }
 }
