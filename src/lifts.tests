@@ -8,6 +8,15 @@ test "a lift is shown in UTC, without the spaces around its fields" {
     == "Kran Süd,0,2027-01-06T08:30:00.000Z"
 }
 
+test "a time is kept to the microsecond, however early or late it is" {
+  at = each(
+    "2027-01-06T08:30:00.123456",
+    "1969-12-31T23:59:59.000001",
+    "9999-12-31T23:59:59.999999",
+  )
+  expect Lift.parse("T1,5,{at}{each("", "789")}Z").line() == "T1,5,{at}Z"
+}
+
 test "each mistake in a line is named" {
   expect Lift.parse([0xff]) fails :not_utf8
   expect Lift.parse(each("", "T1,5", "T1,2,500,2027-01-06T08:30:00Z")) fails :wrong_fields
