@@ -11,6 +11,10 @@
 - **Is one sync for each batch worth a gap in finding damage?** The spec asks for one, so a batch's
   mark is saved by the next sync. If that mark is lost, to a power cut or to damage, and the batch is
   damaged too, recovery drops it as an unfinished tail. A second sync would cover the power cut.
+- **When in doubt about the bytes after the mark, refuse or drop?** A broken header with a later one
+  behind it is reported as damage. A power cut could fake that, if it tore a batch whose lifts happen
+  to spell a header with the right checksum. The log is then refused, but nothing is lost. If the
+  later header is broken too, nothing shows that there were two batches, and both are dropped.
 
 ## Rules that must always hold
 1. I'm never told that my lift is saved until it has been synced to the disk.
@@ -35,7 +39,8 @@
 - A second `append` or `recover` on a log that's open is refused at once, and doesn't wait.
 - If recovery finds a whole batch after the mark, as it often does after a kill, or a mark that
   can't be read, it copies the file. It then needs as much free space as the log takes.
-- After the mark, a broken batch is damage if a later one was begun behind it. If its own header is
-  broken, the sign of that is an intact header, anywhere behind it, that counts more lifts.
+- After the mark, a broken batch is damage if a later one is seen behind it. Where its own header is
+  good, any byte past its body shows that. Otherwise it takes an intact header, anywhere from there
+  on, that counts more lifts.
 - `read` prints the lifts before any damage, and none after it.
 - `append` pauses while nobody reads its output.
