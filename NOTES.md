@@ -12,9 +12,9 @@
   mark is saved by the next sync. If that mark is lost, to a power cut or to damage, and the batch is
   damaged too, recovery drops it as an unfinished tail. A second sync would cover the power cut.
 - **When in doubt about the bytes after the mark, refuse or drop?** A broken header with a later one
-  behind it is reported as damage. A power cut could fake that, if it tore a batch whose lifts happen
-  to spell a header with the right checksum. The log is then refused, but nothing is lost. If the
-  later header is broken too, nothing shows that there were two batches, and both are dropped.
+  behind it is reported as damage. A power cut could fake that, if it tore a batch whose lifts
+  happen to spell a header with the right checksum. The log is then refused, but nothing is lost. If
+  the later header is broken too, nothing shows that there were two batches, and both are dropped.
 
 ## Rules that must always hold
 1. I'm never told that my lift is saved until it has been synced to the disk.

@@ -23,7 +23,7 @@ class Call:
     step: str  # a word from `name_step`
     began: int  # the lines of the trace at which it began and ended
     ended: int
-    failed: bool
+    failed: bool  # or was interrupted by a kill
     data: bytes
     offset: int  # where it wrote or cut
 
@@ -73,7 +73,13 @@ def parse_trace(lines):
         if text.startswith(("+++", "---")):
             continue
 
-        name, file, rest, result = re.fullmatch(r"(\w+)\(\w+<(.*?)>(.*)\) += (.*)", text).groups()
+        # If a kill catches a thread as it enters a call, strace can't say which, and it never runs.
+        parts = re.fullmatch(r"(\w+)\(\w+<(.*?)>(.*)\) += (.*)", text)
+        if not parts:
+            assert text.startswith("???(") or "= ?" in text, text
+            continue
+
+        name, file, rest, result = parts.groups()
         quoted, last_number = re.search(r'"(.*?)"', rest), re.search(r", (\d+)$", rest)
         offset = int(last_number[1]) if last_number else None
         step = name_step(name, os.path.relpath(from_hex(file).decode()), offset)
@@ -123,8 +129,8 @@ def first_after(run, step, earlier):
 
 # Each answer has to follow the write of its own lift, a good sync, and a mark that covers it.
 def expect_answers_follow_syncs(run):
-    printed = []
-    for answer in (c for c in run.calls if c.step == "answer" and not c.failed):
+    writes = [c for c in run.calls if c.step == "answer"]
+    for answer in writes:
         for line in answer.data.splitlines():
             position, crane = line.split(b",")[:2]
             [batch] = [c for c in run.calls if c.step == "batch" and crane in c.data]
@@ -137,8 +143,12 @@ def expect_answers_follow_syncs(run):
             end, lift_count = struct.unpack_from("<QQ", mark.data, 8)
             assert end == batch.offset + len(batch.data), line
             assert lifts_before < int(position) <= lift_count, line
-            printed.append(line)
-    assert printed == run.answers
+
+    # Nothing was printed that the trace didn't show. A write that a kill interrupted has no result,
+    # and may or may not have got out.
+    finished = b"".join(c.data for c in writes if not c.failed)
+    attempted = b"".join(c.data for c in writes)
+    assert run.answers in (finished.splitlines(), attempted.splitlines())
 
 
 def expect_steps(run, pattern):
@@ -226,12 +236,15 @@ def test_a_failed_commit(writers, faults, last_steps, is_cut_off):
 
 
 # Fails each call of this kind in turn, or kills the program at it, until a run has no more of them.
-def test_an_interrupted_append(call, fault):
+# Returns the steps of each run.
+def test_an_interrupted_append(call, fault, lift_count=4):
+    tried = []
     for number in range(1, 100):
         earlier = start_log()
         spoil_the_later_mark()
         options = [f"--inject={call}:{fault}:when={number}"]
-        run = run_traced(["append", "site", "--writers", "2"], lifts(1, 4), options)
+        run = run_traced(["append", "site", "--writers", "2"], lifts(1, lift_count), options)
+        tried.append(run.steps())
         expect_answers_follow_syncs(run)
         if "!" in run.steps():
             assert run.exit_code != 0, run.steps()
@@ -241,8 +254,8 @@ def test_an_interrupted_append(call, fault):
         saved = output_of("read", "site")
         assert saved[: len(earlier)] == earlier and set(run.answers) <= set(saved)
         if run.exit_code == 0:
-            assert number > 1 and len(run.answers) == 4
-            return
+            assert number > 1 and len(run.answers) == lift_count
+            return tried
     raise AssertionError(f"{call} never stopped failing")
 
 
@@ -271,3 +284,7 @@ for writers in (1, 4):
 for call in ("pwrite64", "fsync", "ftruncate", "/^rename"):
     for fault in ("error=EIO", "signal=KILL"):
         test_an_interrupted_append(call, fault)
+
+# Batches are synced on another thread, so theirs are only reached if they outnumber the others.
+killed_runs = test_an_interrupted_append("fsync", "signal=KILL", lift_count=60)
+assert any("batch sync!" in steps for steps in killed_runs)
