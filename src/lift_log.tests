@@ -1,3 +1,4 @@
+import file_details
 import system { FakeDisk }
 import ./helpers { confirmed_lifts, lift, lift_range, new_log, recovered_lifts }
 
@@ -31,6 +32,14 @@ test "a log has one writer at a time" {
   expect LiftLog.open("site") fails InUse {}
   log.close()
   expect recovered_lifts() == []
+}
+
+test "a hard link to an open log doesn't let in a second writer" {
+  var log = new_log()
+  io.make_folders("snapshot")
+  file_details.make_hard_link(file_in("site"), file_in("snapshot"))
+  expect LiftLog.open("snapshot") fails InUse {}
+  expect log.commit([lift(1)]) == 1
 }
 
 test "a failed sync fails its batch, and blocks the log until recovery" {
