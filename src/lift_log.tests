@@ -1,6 +1,6 @@
 import file_details
 import system { FakeDisk }
-import ./helpers { confirmed_lifts, lift, lift_range, new_log, recovered_lifts }
+import ./helpers { confirmed_lifts, lift, lift_range, new_log, recovered_lifts, sample_log }
 
 with Fs, Disk, FileInfo, FileControl = FakeDisk.new()
 
@@ -40,6 +40,37 @@ test "a hard link to an open log doesn't let in a second writer" {
   file_details.make_hard_link(file_in("site"), file_in("snapshot"))
   expect LiftLog.open("snapshot") fails InUse {}
   expect log.commit([lift(1)]) == 1
+}
+
+// A way for the file in the folder "site" to turn up in the folder "other".
+type Alias = hard_link | moved_file | link_to_file | link_to_folder
+
+fn Alias.make(self) {
+  if self is not :link_to_folder { io.make_folders("other") }
+  match self {
+    :hard_link => file_details.make_hard_link(file_in("site"), file_in("other"))
+    :moved_file => io.rename(file_in("site"), file_in("other"))
+    :link_to_file => file_details.make_symlink("../site/lifts.log", file_in("other"))
+    :link_to_folder => file_details.make_symlink("site", "other")
+  }
+}
+
+test "by whatever name a second writer comes, no confirmed lift is written over" {
+  // If its batch has no mark, the first writer's recovery puts a copy in the file's place.
+  io.make_folders("site")
+  io.save(file_in("site"), sample_log([1], marked: each(0, 1)).bytes)
+  var log = LiftLog.open("site"), confirmed: List<(Int, Lift)> = [(1, lift(1))]
+  each(Alias.all).make()
+
+  {
+    var second = LiftLog.open("other")
+    confirmed.push((second.commit([lift(2)]), lift(2)))
+  } catch _ {}
+
+  confirmed.push((log.commit([lift(3)]), lift(3)))
+  var saved = List<(Int, Lift)>()
+  _ = read("other", (position, found) => saved.push((position, found)))
+  expect saved == confirmed
 }
 
 test "a failed sync fails its batch, and blocks the log until recovery" {

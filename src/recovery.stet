@@ -30,6 +30,10 @@ spec fn is_all_synced() -> Bool {
     and after io.File.write_at returned _ { io.File.sync returned _ }
 }
 
+spec fn is_all_locked() -> Bool {
+  after io.open_to_write returned _ { io.File.lock(shared: false) returned _ }
+}
+
 // Whether this many bytes take in every whole batch that the file has.
 spec fn keeps_every_batch(path: Path, size: Int) -> Bool {
   every contents: List<u8> {
@@ -43,6 +47,12 @@ spec fn keeps_every_batch(path: Path, size: Int) -> Bool {
 
 // The caller has to keep other writers out. If this finds `Damage`, it has changed nothing.
 pub fn recover(path: Path) -> Recovered {
+  // No other writer can have the file, by any name, from before it's checked. That goes for a copy
+  // too.
+  claim before history.read_marks(_) { is_all_locked() }
+  claim before history.end_of_whole_batches(_, _) { is_all_locked() }
+  claim if succeeds { is_all_locked() }
+
   // Nothing is changed until confirmed history has been checked, and none of that is cut off.
   claim before io.File.resize(_, size) {
     any history.read_confirmed(_, synced, _) returned _ { size >= synced.offset }
