@@ -36,7 +36,9 @@
   be in the log, so look before you send it again.
 - A failed write blocks the log just as a failed sync does. A blocked `append` refuses each line
   until its input ends, and the next `append` or `recover` clears the block.
-- A second `append` or `recover` on a log that's open is refused at once, and doesn't wait.
+- A second `append` or `recover` on a log that's open is refused at once, and doesn't wait. That
+  holds even if it finds the file in another folder, by a hard link or a move.
+- `append` and `recover` refuse a `lifts.log` that's a symbolic link. Its folder may be one.
 - If recovery finds a whole batch after the mark, as it often does after a kill, or a mark that
   can't be read, it copies the file. It then needs as much free space as the log takes.
 - After the mark, a broken batch is damage if a later one is seen behind it. Where its own header is

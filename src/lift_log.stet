@@ -1,5 +1,5 @@
-// A log that's open for writing, and commits one batch at a time. It lives in a folder of its own,
-// which is what gets locked, since recovery may replace the file.
+// A log that's open for writing, and commits one batch at a time. It holds two locks: one on its
+// folder, since recovery may replace the file, and one on the file, which may have other names.
 must only panic explicitly
 
 import io
@@ -7,7 +7,7 @@ import system
 import ./history { Position }
 import ./layout { Boundary, Slot }
 import ./lifts { Lift }
-import ./recovery
+import ./recovery { InUse }
 
 // Why a batch wasn't confirmed.
 pub type CommitError =
@@ -23,12 +23,6 @@ pub CommitError is Shown {
       :blocked => "not saved: the log is blocked until recovery has run"
     }
   }
-}
-
-pub data InUse {}
-
-pub InUse is Shown {
-  fn text(self) -> LogLine { "another writer has the log open" }
 }
 
 pub type LiftLog {

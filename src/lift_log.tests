@@ -73,6 +73,17 @@ test "by whatever name a second writer comes, no confirmed lift is written over"
   expect saved == confirmed
 }
 
+test "a log can be written through a link to its folder, but not to its file" {
+  new_log().close()
+  alias = each(Alias.link_to_folder, Alias.link_to_file)
+  alias.make()
+  if alias is :link_to_folder {
+    LiftLog.open("other").close()
+  } else {
+    expect LiftLog.open("other") fails io.Error { reason: :link, .. }
+  }
+}
+
 test "a failed sync fails its batch, and blocks the log until recovery" {
   var log = new_log()
   expect log.commit([lift(1)]) == 1

@@ -2,6 +2,7 @@
 // the disk, and is covered by a mark. It can be killed at any step and run again.
 must only panic explicitly
 
+import file_details
 import io
 import system
 import ./file_spec { is_whole }
@@ -16,6 +17,12 @@ pub data Report {
 }
 
 pub data Recovered { file: io.File, end: Boundary, report: Report }
+
+pub data InUse {}
+
+pub InUse is Shown {
+  fn text(self) -> LogLine { "another writer has the log open" }
+}
 
 spec fn is_the_mark(boundary: Boundary) -> Bool {
   last history.read_marks returned marks and boundary == marks.synced
@@ -45,7 +52,8 @@ spec fn keeps_every_batch(path: Path, size: Int) -> Bool {
   }
 }
 
-// The caller has to keep other writers out. If this finds `Damage`, it has changed nothing.
+// The caller has to hold the lock on the file's folder. If this finds `Damage`, it has changed
+// nothing.
 pub fn recover(path: Path) -> Recovered {
   // No other writer can have the file, by any name, from before it's checked. That goes for a copy
   // too.
@@ -120,7 +128,7 @@ pub fn recover(path: Path) -> Recovered {
 
   claim never uses files except [
     files.read,
-    io.open_to_write,
+    open_alone,
     io.sync_parent,
     io.File.sync,
     io.File.resize,
@@ -128,7 +136,7 @@ pub fn recover(path: Path) -> Recovered {
     replace_with_copy,
   ]
 
-  var file = io.open_to_write(path, create: false)
+  var file = open_alone(path)
   marks = history.read_marks(file)
   bytes_after_mark = history.read_confirmed(file, marks.synced, (_, _) => {})
 
@@ -175,6 +183,18 @@ pub fn recover(path: Path) -> Recovered {
   Recovered { file, end, report }
 }
 
+// Opens the file and locks it, which keeps out a writer that has it in another folder, by a hard
+// link or a move. A symbolic link is refused, since the copy would go to a folder that recovery has
+// neither locked nor synced.
+fn open_alone(path: Path) -> io.File {
+  claim never uses files except [files.read, io.open_to_write, io.File.lock]
+
+  if file_details.metadata(path, follow: false)?.kind == :link { fail io.error(path, :link) }
+  file = io.open_to_write(path, create: false)
+  file.lock(wait: 0s) catch io.Error { reason: :busy, .. } { fail InUse {} }
+  file
+}
+
 // A whole batch after the mark may have been confirmed, so it can't be cut off, even for a moment.
 // But it may also be one whose sync failed. That reads back from memory though it isn't on the
 // disk, and neither another sync nor writing it again would put it there. Only a new file is safe
@@ -191,11 +211,11 @@ fn replace_with_copy(file: io.File, path: Path, synced: Boundary, end: Boundary)
     io.save_with returned _ and write_copy returned _ and result.name == path.display()
   }
 
-  claim never uses files except [files.read, io.save_with, io.open_to_write]
+  claim never uses files except [files.read, io.save_with, open_alone]
 
   io.save_with(path, add => write_copy(file, synced, end, add))
 
-  io.open_to_write(path, create: false)
+  open_alone(path)
 }
 
 // Passes `add` a log that has the mark `synced`, and the file's batches up to `end`.
