@@ -106,6 +106,19 @@ test "a corrupt header after the mark doesn't get the batches behind it dropped"
   })
 }
 
+test "a confirmed batch isn't dropped because its mark is damaged too" {
+  log = sample_log([2, 3], marked: 2)
+  damaged = with_byte_changed(with_byte_changed(log.bytes, 0), log.bytes.size - 1)
+  stderr = "liftlog: the log is damaged after position 2 (byte {log.boundaries[1].offset}): "
+    + "a batch and one of the marks are both corrupt\n"
+  with_tool(() => {
+    write_file(log_path, damaged)
+    expect run_command("append site", input: lines(6, 6)) == CommandResult { exit_code: 3, stderr }
+    expect run_command("recover site") == CommandResult { exit_code: 3, stderr }
+    expect read_file_bytes(log_path) == damaged
+  })
+}
+
 test "read points out what follows the mark, and recover says what it did with it" {
   log = sample_log([2, 3], marked: 1)
   tail_size = log.bytes.size - log.boundaries[1].offset + 5
