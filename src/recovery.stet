@@ -5,7 +5,7 @@ must only panic explicitly
 import file_details
 import io
 import system
-import ./file_spec { is_whole }
+import ./file_spec { is_whole, mark_in }
 import ./history
 import ./layout { Boundary }
 
@@ -47,6 +47,20 @@ spec fn keeps_every_batch(path: Path, size: Int) -> Bool {
     every end: Boundary {
       if io.holds(path.display(), contents) and is_whole(contents, layout.start, end) {
         end.offset <= size
+      }
+    }
+  }
+}
+
+// Whether this many bytes take in whatever a mark that can't be read may have covered. That's the
+// batch after the other mark, if the file has any of it.
+spec fn covers_a_lost_mark(path: Path, size: Int) -> Bool {
+  every contents: List<u8> {
+    every slot: layout.Slot {
+      if io.holds(path.display(), contents)
+          and mark_in(contents, slot) is none
+          and mark_in(contents, slot.other()) is some(other) {
+        size > other.offset or size == contents.size
       }
     }
   }
@@ -94,6 +108,12 @@ pub fn recover(path: Path) -> Recovered {
   // The harm: no whole batch, which may have been confirmed, is left out of the copy or cut off.
   claim before replace_with_copy(_, _, _, end) { keeps_every_batch(path, end.offset) }
   claim before io.File.resize(_, size) { replace_with_copy called or keeps_every_batch(path, size) }
+
+  // Nor is a batch, whole or not, that may only lack a mark because the mark was damaged.
+  claim before replace_with_copy(_, _, _, end) { covers_a_lost_mark(path, end.offset) }
+  claim before io.File.resize(_, size) {
+    replace_with_copy called or covers_a_lost_mark(path, size)
+  }
 
   // A batch after the mark may be one whose sync failed, so it's never marked where it lies.
   claim before io.File.write_at(_, _, _) {

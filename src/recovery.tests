@@ -71,6 +71,24 @@ test "a damaged log is reported and left as it is" {
   expect io.read("log") == damaged
 }
 
+test "any harm to a confirmed batch is reported, whichever marks are harmed with it" {
+  log = sample_log([2, 1, 3], marked: 3)
+  (spoils_earlier, spoils_later, is_cut) = (each(false, true), each(false, true), each(false, true))
+  var spoiled = copy log.bytes
+  if spoils_earlier { spoiled = with_byte_changed(spoiled, Slot.first.offset) }
+  if spoils_later { spoiled = with_byte_changed(spoiled, Slot.second.offset) }
+  for offset in layout.start.offset..log.bytes.size {
+    damaged = if is_cut { copy spoiled[..offset] } else { with_byte_changed(spoiled, offset) }
+
+    // With nothing left of the last batch or its mark, nothing shows that it was ever there.
+    if spoils_later and not spoils_earlier and damaged.size == log.boundaries[2].offset { continue }
+
+    io.save("log", damaged, durable: false)
+    expect recover("log") fails Damage(_)
+    expect io.read("log") == damaged
+  }
+}
+
 test "a disk error at any step of recovery is made good by the next one" {
   log = sample_log([2, 3], marked: each(1, 2))
   io.save("log", log.bytes + [7, 7, 7])
