@@ -9,8 +9,8 @@
   the caller is told. Only where that can't be done is the caller told that the lift "may have been
   saved", and recovery then keeps all of that batch or none.
 - **Is one sync for each batch worth a gap in finding damage?** The spec asks for one, so a batch's
-  mark is saved by the next sync. If that mark is lost, to a power cut or to damage, and the batch is
-  damaged too, recovery drops it as an unfinished tail. A second sync would cover the power cut.
+  mark is saved by the next sync. If a power cut loses that mark, and the batch is damaged too,
+  recovery drops it as an unfinished tail. A second sync would close the gap.
 - **When in doubt about the bytes after the mark, refuse or drop?** A broken header with a later one
   behind it is reported as damage. A power cut could fake that, if it tore a batch whose lifts
   happen to spell a header with the right checksum. The log is then refused, but nothing is lost. If
@@ -44,5 +44,7 @@
 - After the mark, a broken batch is damage if a later one is seen behind it. Where its own header is
   good, any byte past its body shows that. Otherwise it takes an intact header, anywhere from there
   on, that counts more lifts.
+- If one mark can't be read, a broken batch just after the other is damage, even if it's the last.
+  It may have been only an unfinished tail, but nothing shows which of the marks was the later.
 - `read` prints the lifts before any damage, and none after it.
 - `append` pauses while nobody reads its output.

@@ -17,6 +17,7 @@ pub table Problem | message: LogLine {
   bad_body        | "a batch's lifts are corrupt"
   misplaced       | "a batch doesn't follow from the one before it"
   wrong_mark      | "the batches don't add up to the mark"
+  batch_and_mark  | "a batch and one of the marks are both corrupt"
 }
 
 // Confirmed history can't be read. Everything before `at` is intact.

@@ -172,6 +172,12 @@ pub fn recover(path: Path) -> Recovered {
     file_spec.the_longest_run_has_every_batch(contents, layout.start, other, end)
   }
 
+  // A batch is synced before its mark is written, so no crash tears both. If the mark that can't be
+  // read was the later one, this batch was confirmed.
+  if marks.has_unreadable and end == marks.synced and bytes_after_mark > 0 {
+    fail history.Damage { at: end, problem: :batch_and_mark }
+  }
+
   if end != marks.synced or marks.has_unreadable {
     file = replace_with_copy(file, path, marks.synced, end)
 
