@@ -113,6 +113,21 @@ test "a full disk fails the batch, and loses nothing else" {
   expect recovered_lifts() == [lift(1)]
 }
 
+test "a lift isn't confirmed once an older backup has been copied over the open log" {
+  var log = new_log()
+  expect log.commit([lift(1)]) == 1
+  backup = io.read(file_in("site"))
+  expect log.commit([lift(2)]) == 2
+
+  file = io.open_to_write(file_in("site"))
+  file.resize(0)
+  file.add(backup)
+  expect log.commit([lift(3)]) fails :not_saved(io.Error { reason: :changed, .. })
+  expect log.commit([lift(3)]) fails :blocked
+  log.close()
+  expect recovered_lifts() == [lift(1)]
+}
+
 test "a batch that can't be cut off is in doubt" {
   var log = new_log()
   Disk.failing_syncs = 1
