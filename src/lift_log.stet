@@ -79,6 +79,11 @@ pub fn LiftLog.commit(edit self, lifts: List<Lift>) -> Position fails CommitErro
       and data == layout.encode_batch(old @end.lift_count, lifts)
   }
 
+  // The file really ends there, so the batch leaves no hole and covers nobody's bytes.
+  claim before io.File.write_at(_, at, _) {
+    io.File.write_at called or (last io.File.size returned size and at == size)
+  }
+
   // The batch has one sync, however many lifts it has.
   claim io.File.sync.calls.size <= 1
 

@@ -128,6 +128,22 @@ test "a lift isn't confirmed once an older backup has been copied over the open 
   expect recovered_lifts() == [lift(1)]
 }
 
+test "whatever size the open log is given, a lift is readable or else the file is left alone" {
+  var log = new_log()
+  expect log.commit([lift(1)]) == 1
+  whole_size = log.end.offset
+  size = each(0, layout.mark_size, layout.start.offset, whole_size - 1, whole_size, whole_size + 1)
+  io.open_to_write(file_in("site")).resize(size)
+  resized = io.read(file_in("site"))
+
+  position = log.commit([lift(2)]) catch _ {
+    expect size != whole_size and io.read(file_in("site")) == resized
+    return
+  }
+
+  expect position == 2 and confirmed_lifts() == lift_range(1, 2)
+}
+
 test "a batch that can't be cut off is in doubt" {
   var log = new_log()
   Disk.failing_syncs = 1
