@@ -36,6 +36,7 @@
   be in the log, so look before you send it again.
 - A failed write blocks the log just as a failed sync does. A blocked `append` refuses each line
   until its input ends, and the next `append` or `recover` clears the block.
+- If another program changes the size of an open log, the next batch is refused and the log blocked.
 - A second `append` or `recover` on a log that's open is refused at once, and doesn't wait. That
   holds even if it finds the file in another folder, by a hard link or a move.
 - `append` and `recover` refuse a `lifts.log` that's a symbolic link. Its folder may be one.

@@ -11,7 +11,7 @@ import ./recovery { InUse }
 
 // Why a batch wasn't confirmed.
 pub type CommitError =
-  | not_saved(io.Error)  // The disk failed, and the batch has been cut off again.
+  | not_saved(io.Error)  // The batch wasn't written, or has been cut off again.
   | in_doubt(io.Error)   // The disk failed, and recovery may keep all of the batch or none.
   | blocked              // An earlier batch failed, so this one wasn't written.
 
@@ -111,10 +111,19 @@ pub fn LiftLog.commit(edit self, lifts: List<Lift>) -> Position fails CommitErro
   }
 
   claim before Disk.truncate_and_reopen(_, size) { size == old @end.offset }
-  claim never uses files except [io.File.write_at, io.File.sync, Disk.truncate_and_reopen]
+  claim never uses files except [
+    files.read,
+    io.File.write_at,
+    io.File.sync,
+    Disk.truncate_and_reopen,
+  ]
 
-  // A batch is only called "not saved" once it has been cut off, and never if it may have a mark.
-  claim if fails :not_saved(_) { Disk.truncate_and_reopen returned :ok(_) }
+  // Once it's written, a batch is only called "not saved" after it has been cut off, and never if
+  // it may have a mark.
+  claim if fails :not_saved(_) {
+    io.File.write_at never called or Disk.truncate_and_reopen returned :ok(_)
+  }
+
   claim before Disk.truncate_and_reopen(_, _) { not io.File.sync returned _ }
   claim (fails :blocked) == old @is_blocked
 
@@ -129,9 +138,14 @@ pub fn LiftLog.commit(edit self, lifts: List<Lift>) -> Position fails CommitErro
 
   claim if fails { @end == old @end }
 
-  // A batch fails just when the disk does or the log is blocked. Any failure blocks the log, and a
-  // blocked log writes nothing.
-  claim fails == (old @is_blocked or io.File.write_at failed _ or io.File.sync failed _)
+  // A batch fails just when the disk does, the file has the wrong size or the log is blocked. Any
+  // failure blocks the log, and a blocked log writes nothing.
+  claim fails
+    == (old @is_blocked
+      or io.File.write_at failed _
+      or io.File.sync failed _
+      or io.File.size failed _
+      or any io.File.size returned size { size != old @end.offset })
   claim @is_blocked == fails
   claim if old @is_blocked { io.File.write_at never called and io.File.sync never called }
 
@@ -140,6 +154,11 @@ pub fn LiftLog.commit(edit self, lifts: List<Lift>) -> Position fails CommitErro
 
   batch = layout.encode_batch(@end.lift_count, lifts)
   end = @end.after(batch.size, lifts.size) else panic("no disk holds 2^56 bytes or lifts")
+
+  // Locks don't stop another program from cutting the file, and nobody could read past the hole.
+  file_size = @file.size() catch cause { fail CommitError.not_saved(cause) }
+  if file_size != @end.offset { fail CommitError.not_saved(@file.error(:changed)) }
+
   {
     @file.write_at(@end.offset, batch)
     @file.sync()
