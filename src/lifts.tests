@@ -33,6 +33,11 @@ test "a time has to exist, and say which zone it's in" {
   expect Lift.parse("T1,5,{at}") fails :bad_time
 }
 
+test "a zone that has lost its minutes is refused" {
+  expect Lift.parse("T1,5,2027-01-06T14:00:00+05:30").line() == "T1,5,2027-01-06T08:30:00.000Z"
+  expect Lift.parse("T1,5,2027-01-06T14:00:00+05") fails :bad_time
+}
+
 test "a lift that was read shows as a line that reads the same" (
   crane: Text,
   load_kg: u64,
