@@ -52,3 +52,14 @@ test "a lift that was read shows as a line that reads the same" (
   expect lift.load_kg == load_kg and lift.at.seconds() == seconds
   expect Lift.parse(lift.line()) == lift
 }
+
+test "a line that's cut short is never taken for a different lift" (load_kg: u64, minutes: u8) {
+  (hh, mm) = (Int(minutes / 60).zero_pad(2), Int(minutes % 60).zero_pad(2))
+  zone = each("Z", "+{hh}:{mm}", "-{hh}:{mm}", "+{hh}{mm}", "-{hh}{mm}")
+  line = "Tower 1,{load_kg},2027-01-06T08:30:00{each("", ".25")}{zone} "
+  whole = Lift.parse(line)
+  for size in 0..line.size {
+    cut = Lift.parse(line.bytes[..size]) catch _ { continue }
+    expect cut == whole
+  }
+}
