@@ -30,6 +30,7 @@
 ## Other rules that a user would notice
 - A crane's name is any text without a comma or a control character. The time is the console's own,
   in RFC 3339 with a zone. It's kept to the microsecond, shown in UTC, and needn't be in order.
+  A zone has to have its minutes, as in +05:00 or +0500, so that a line that was cut short is refused.
 - Blank lines are skipped, and spaces around a field are dropped. A bad line doesn't stop the others.
 - With several writers, positions needn't follow the order of the input.
 - A lift that's sent twice is saved twice. One whose caller heard nothing, because of a crash, may

@@ -21,6 +21,12 @@ pub table InvalidLift | message: LogLine {
   bad_time            | "the time isn't like 2027-01-06T08:30:00Z"
 }
 
+// `time.parse` also takes a zone such as +05, which may be a +05:30 that was cut short.
+fn parse_time(text: Str) -> Moment? {
+  if text.get(text.size - 3) is some('+' | '-') { return none }
+  time.parse(text)
+}
+
 // Reads a line such as "Tower 1,2500,2027-01-06T08:30:00Z".
 pub fn Lift.parse(line: [u8]) -> Lift {
   text = line.utf8() else fail InvalidLift.not_utf8
@@ -28,7 +34,7 @@ pub fn Lift.parse(line: [u8]) -> Lift {
   Lift {
     crane: CraneName.of(copy crane.trim()) else fail InvalidLift.bad_crane,
     load_kg: load.trim().to_u64() else fail InvalidLift.bad_load,
-    at: time.parse(at.trim()) else fail InvalidLift.bad_time,
+    at: parse_time(at.trim()) else fail InvalidLift.bad_time,
   }
 }
 
