@@ -235,3 +235,44 @@ test "two commands at once act as if one ran after the other" {
     )
   })
 }
+
+test "a log goes on under any spelling of its folder, whatever else is in there" {
+  input = "Tower 1,2500,2027-01-06T08:30:00Z\n"
+    + "Crawler,800,2027-01-06T08:31:00+0530\n"
+    + "Tower 1,1200,2027-01-06T08:32:00.25-05:00\n"
+  first_three = "1,Tower 1,2500,2027-01-06T08:30:00.000Z\n"
+    + "2,Crawler,800,2027-01-06T03:01:00.000Z\n"
+    + "3,Tower 1,1200,2027-01-06T13:32:00.250Z\n"
+  fourth = "4,Mobile,950,2027-01-06T04:10:00.000Z\n"
+  with_tool(() => {
+    expect run_command("append site -w 1", input) == CommandResult { stdout: first_three }
+    expect run_command("read site") == CommandResult { stdout: first_three }
+
+    respelled = run_command(
+      "append ./site/../site/ -w 1",
+      input: "Mobile,950,2027-01-06T09:40:00+05\nMobile,950,2027-01-06T09:40:00+05:30\n",
+    )
+    expect respelled.exit_code == 1 and respelled.stdout == fourth
+    expect respelled.stderr.contains("line 1")
+
+    write_file("site/old.log", "another file in the folder is no concern of the log's\n")
+    expect run_command("recover site") == CommandResult { stdout: "lifts in the log: 4\n" }
+    expect run_command("read site") == CommandResult { stdout: first_three + fourth }
+  })
+}
+
+test "a file that isn't a log is damage" {
+  with_tool(() => {
+    write_file(log_path, "1,Tower 1,2500,2027-01-06T08:30:00.000Z\n")
+    shown = run_command("read site")
+    expect shown.exit_code == 3 and shown.stdout == "" and shown.stderr.contains("damaged")
+  })
+}
+
+test "a log that was moved aside is missing" {
+  with_tool(() => {
+    write_file("site/old.log", "moved aside\n")
+    shown = run_command("read site")
+    expect shown.exit_code == 2 and shown.stdout == "" and shown.stderr.contains("lifts.log")
+  })
+}
