@@ -2,8 +2,10 @@
 import cli
 import io
 import ./consoles { WriterCount }
+import ./file_spec { is_whole }
 import ./group_commit
 import ./history { Damage }
+import ./layout { Boundary }
 import ./lift_log { LiftLog }
 
 // No command gets around the functions whose claims keep the log safe.
@@ -66,6 +68,21 @@ fn append(folder: Path, writers: WriterCount) -> u8 {
 }
 
 fn print_lifts(folder: Path) -> u8 {
+  claim never uses files except [files.read]
+
+  // The harm: with no sign of a writer, it never exits with 0 while a whole batch, which may have
+  // been confirmed, has a lift that wasn't shown.
+  claim every contents: List<u8> {
+    every end: Boundary {
+      if succeeds
+          and result == 0
+          and io.holds(lift_log.file_in(folder).display(), contents)
+          and is_whole(contents, layout.start, end) {
+        history.pass_on.calls.size >= end.lift_count or Disk.is_locked returned :locked
+      }
+    }
+  }
+
   tail_size = lift_log.read(folder, (position, lift) => Console.print("{position},{lift.line()}"))
   if tail_size > 0 {
     Log.line(

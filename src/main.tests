@@ -141,6 +141,40 @@ test "read points out what follows the mark, and recover says what it did with i
   })
 }
 
+// What has become of a mark: it's as written, as it was two batches before, or damaged.
+type MarkFate = kept | lost | damaged
+
+test "whatever became of the marks, read exits with 0 just when it has shown all that's there" {
+  log = sample_log([2, 1, 3], marked: 3)
+  stale = sample_log([2, 1, 3], marked: 1).bytes
+  var bytes = log.bytes + List.filled(each(0, 1), u8(7)), readable = List<Size>()
+  for (slot, batch) in [(layout.Slot.first, 2), (layout.Slot.second, 3)] {
+    (from, to) = (slot.offset, slot.offset + layout.mark_size)
+    match each(MarkFate.all) {
+      :kept => readable.push(log.boundaries[batch].lift_count)
+      :lost => {
+        bytes[from..to].copy_from(stale[from..to])
+        readable.push(log.boundaries[batch - 2].lift_count)
+      }
+      :damaged => bytes = with_byte_changed(bytes, slot.offset + 9)
+    }
+  }
+
+  with_tool(() => {
+    write_file(log_path, bytes)
+    shown = run_command("read site")
+    expect shown.stdout == numbered(1, readable.max() else 0)
+    expect read_file_bytes(log_path) == bytes
+    if readable.is_empty() {
+      expect shown.exit_code == 3
+    } else if shown.stdout == numbered(1, 6) and bytes.size == log.bytes.size {
+      expect shown.exit_code == 0 and shown.stderr == ""
+    } else {
+      expect shown.exit_code == 4 and shown.stderr.contains("lifts may be missing")
+    }
+  })
+}
+
 test "after a failed sync, a writer refuses every line until it's started again" {
   with_tool(() => {
     writer = start_command("append site")
