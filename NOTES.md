@@ -4,8 +4,6 @@
 - **How does a damaged log get back into service?** The spec only says to report the damage. So
   nothing is repaired or skipped, and no more lifts are taken until someone restores the file or
   moves it aside.
-- **Should `read` fail when it may have left out confirmed lifts?** If the newest mark is lost or
-  damaged, it stops at the one before, warns, and exits with 0, just as it does beside a busy writer.
 - **Should `append` stop if its file is renamed?** It goes on confirming lifts into the renamed file.
 
 ## Rules that must always hold
@@ -18,6 +16,9 @@
 5. Recovery drops only what nobody was told was saved, and never leaves part of a batch.
 6. If confirmed history is damaged or missing, I'm told where, and the file is left as it is.
 7. Lifts that are waiting at the same time share one sync.
+8. If no writer is at work and `read` exits with 0, it has shown me every confirmed lift, short of
+   the two double failures below.
+9. `read` changes nothing, needs no right to write, and never gets an `append` or a `recover` refused.
 
 ## Other rules that a user would notice
 - A load is a weight in whole kilograms.

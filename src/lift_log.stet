@@ -4,10 +4,12 @@ must only panic explicitly
 
 import io
 import system
+import ./file_spec { is_whole, mark_in }
 import ./history { Position }
 import ./layout { Boundary, Slot }
 import ./lifts { Lift }
 import ./recovery { InUse }
+import ./writer_sign
 
 // Why a batch wasn't confirmed.
 pub type CommitError =
@@ -59,10 +61,15 @@ pub fn LiftLog.open(folder: Path) -> LiftLog {
       and any recovery.recover returned recovered { result.end == recovered.end }
   }
 
-  claim never uses files except [io.lock, recovery.recover]
+  // Until recovery is done, confirmed lifts may lie past the mark, so readers get no sign.
+  claim before writer_sign.put_up(_) { recovery.recover returned _ }
+  claim if succeeds { writer_sign.put_up called }
+
+  claim never uses files except [io.lock, recovery.recover, writer_sign.put_up]
 
   lock = io.lock("{folder}/", wait: 0s) catch io.Error { reason: :busy, .. } { fail InUse {} }
   recovery.Recovered { file, end, report } = recovery.recover(file_in(folder))
+  writer_sign.put_up(file)
   LiftLog { lock, file, end, recovery: report }
 }
 
@@ -191,9 +198,15 @@ pub fn LiftLog.close(take self) {
   if not @is_blocked { @file.sync() }
 }
 
-// Passes each confirmed lift to `visit`, in order, and returns how many bytes follow the last of
-// them. It changes nothing and takes no lock, since what a mark covers is never written again.
-pub fn read(folder: Path, visit: fn(Position, Lift)) -> Size {
+// What lies past the last lift that was read.
+pub type Remainder =
+  | nothing
+  | work_in_progress          // A writer's, and not yet confirmed when the reading began.
+  | maybe_lifts(bytes: Size)  // It takes recovery to tell whether they were confirmed.
+
+// Passes each lift up to the mark to `visit`, in order. It changes nothing and takes no lock, since
+// what a mark covers is never written again.
+pub fn read(folder: Path, visit: fn(Position, Lift)) -> Remainder {
   claim never uses files except [files.read]
   claim history.read_confirmed.calls.size <= 1
   claim before history.read_confirmed(file, synced, _) {
@@ -205,6 +218,50 @@ pub fn read(folder: Path, visit: fn(Position, Lift)) -> Size {
 
   claim if succeeds { history.read_confirmed returned _ }
 
+  // Nothing remains just when the file ends at the mark. Other bytes are work in progress just when
+  // both marks can be read and a writer's sign was seen.
+  claim every contents: List<u8> {
+    if succeeds and io.holds(file_in(folder).display(), contents) {
+      last history.read_marks returned marks
+        and if contents.size == marks.synced.offset {
+          result is :nothing
+        } else if writer_sign.is_up returned true
+            and every slot: Slot { mark_in(contents, slot) is not none } {
+              result is :work_in_progress
+            } else {
+              result is :maybe_lifts(bytes) and bytes == contents.size - marks.synced.offset
+            }
+    }
+  }
+
+  // If nothing remains, no whole batch has a lift that wasn't passed on.
+  claim every contents: List<u8> {
+    every end: Boundary {
+      if succeeds
+          and result is :nothing
+          and io.holds(file_in(folder).display(), contents)
+          and is_whole(contents, layout.start, end) {
+        history.pass_on.calls.size >= end.lift_count
+      }
+    }
+  }
+
   file = io.open(file_in(folder))
-  history.read_confirmed(file, history.read_marks(file).synced, visit)
+
+  // This comes first, since a writer may add a batch and leave while the lifts are being read.
+  has_writer = writer_sign.is_up(file)
+  marks = history.read_marks(file)
+  unshown = history.read_confirmed(file, marks.synced, visit)
+  prove every contents: List<u8> {
+    every end: Boundary {
+      if unshown == 0 and io.holds(file.name, contents) and is_whole(contents, layout.start, end) {
+        end.lift_count <= marks.synced.lift_count
+      }
+    }
+  } by {
+    file_spec.the_longest_run_has_every_batch(contents, layout.start, end, marks.synced)
+  }
+
+  if unshown == 0 { return :nothing }
+  if has_writer and not marks.has_unreadable { :work_in_progress } else { :maybe_lifts(unshown) }
 }

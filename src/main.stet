@@ -36,6 +36,7 @@ AppendOptions is cli.Cli { writers as "-w --writers" }
 const exit_unconfirmed: u8 = 1
 const exit_failed: u8 = 2
 const exit_damaged: u8 = 3
+const exit_may_be_short: u8 = 4
 
 // Runs recovery, and says what it had to change.
 fn open_log(folder: Path) -> LiftLog {
@@ -83,14 +84,18 @@ fn print_lifts(folder: Path) -> u8 {
     }
   }
 
-  tail_size = lift_log.read(folder, (position, lift) => Console.print("{position},{lift.line()}"))
-  if tail_size > 0 {
-    Log.line(
-      "liftlog: {tail_size} more bytes aren't shown: unless a writer is at work, run recover"
-    )
+  // It exits with 4 just when lifts may be missing, and otherwise with 0.
+  claim if succeeds {
+    result == if lift_log.read returned :maybe_lifts(_) { 4 } else { 0 }
   }
 
-  0
+  match lift_log.read(folder, (position, lift) => Console.print("{position},{lift.line()}")) {
+    :nothing | :work_in_progress => 0
+    :maybe_lifts(bytes) => io.report(
+      exit_may_be_short,
+      "liftlog: {bytes} more bytes aren't shown, so lifts may be missing: run recover",
+    )
+  }
 }
 
 fn run(command: Command) -> u8 {

@@ -125,8 +125,9 @@ test "read points out what follows the mark, and recover says what it did with i
   with_tool(() => {
     write_file(log_path, with_byte_changed(log.bytes, 0) + [0; 5])
     expect run_command("read site") == CommandResult {
+      exit_code: 4,
       stdout: numbered(1, 2),
-      stderr: "liftlog: {tail_size} more bytes aren't shown: unless a writer is at work, run recover\n",
+      stderr: "liftlog: {tail_size} more bytes aren't shown, so lifts may be missing: run recover\n",
     }
 
     expect run_command("recover site") == CommandResult {
@@ -171,6 +172,29 @@ test "whatever became of the marks, read exits with 0 just when it has shown all
       expect shown.exit_code == 0 and shown.stderr == ""
     } else {
       expect shown.exit_code == 4 and shown.stderr.contains("lifts may be missing")
+    }
+  })
+}
+
+test "bytes past the mark are work in progress while a writer has the log and both marks are good" {
+  with_tool(() => {
+    writer = start_command("append site")
+    writer.type_text(lines(1, 1))
+    expect becomes_true(1s, () => writer.stdout() == numbered(1, 1))
+    main_host().edit_disk(disk => disk.files[log_path].extend([7, 7, 7]))
+    expect run_command("read site") == CommandResult { stdout: numbered(1, 1) }
+
+    if each(true, false) {
+      writer.close_input()
+      expect writer.wait_for_exit(1s) == 0
+    } else {
+      main_host().edit_disk(disk => disk.files[log_path][layout.Slot.second.offset] ^= 1)
+    }
+
+    expect run_command("read site") == CommandResult {
+      exit_code: 4,
+      stdout: numbered(1, 1),
+      stderr: "liftlog: 3 more bytes aren't shown, so lifts may be missing: run recover\n",
     }
   })
 }

@@ -4,6 +4,7 @@
 import os
 import random
 import signal
+import struct
 import subprocess
 import time
 
@@ -12,6 +13,16 @@ PROGRAM = os.environ["PROGRAM"]
 
 def output_of(command):
     return subprocess.run([PROGRAM, command, "site"], capture_output=True, check=True).stdout
+
+
+# A kill may leave bytes past the mark, and `read` has to say so just then.
+def read_unrecovered():
+    with open("site/lifts.log", "rb") as file:
+        log = file.read()
+    marked_size = max(struct.unpack_from("<Q", log, slot + 8)[0] for slot in (0, 4096))
+    done = subprocess.run([PROGRAM, "read", "site"], capture_output=True)
+    assert done.returncode == (4 if len(log) > marked_size else 0), done.stderr
+    return done.stdout
 
 
 def append_until_killed(crane, rng):
@@ -37,7 +48,7 @@ for run in range(40):
     answers = append_until_killed(f"Tower {run}", rng)
     assert answers
     confirmed.update(answers)
-    assert confirmed <= set(output_of("read").splitlines())
+    assert confirmed <= set(read_unrecovered().splitlines())
 
 report = output_of("recover")
 saved = output_of("read").splitlines()

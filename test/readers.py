@@ -9,7 +9,9 @@ ROUNDS, LIFTS_PER_ROUND = 40, 200
 
 
 def read_log():
-    return subprocess.run([PROGRAM, "read", "site"], stdout=subprocess.PIPE, check=True).stdout
+    done = subprocess.run([PROGRAM, "read", "site"], capture_output=True)
+    assert (done.returncode, done.stderr) == (0, b""), (done.returncode, done.stderr)
+    return done.stdout
 
 
 writer = subprocess.Popen(

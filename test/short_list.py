@@ -1,5 +1,6 @@
 #!/usr/bin/env python3
 # Tests that the built program's `read` never passes off a short list as the whole record.
+import fcntl
 import os
 import subprocess
 
@@ -68,5 +69,37 @@ def test_a_damaged_mark():
     expect_recovery_to_find_all()
 
 
+def test_another_program_is_no_writer():
+    overwrite(0, start_log())
+    for lock in (fcntl.flock, fcntl.lockf):
+        for kind in (fcntl.LOCK_SH, fcntl.LOCK_EX):
+            with open(LOG, "r+b") as file:
+                lock(file, kind)
+                exit_code, shown, _ = run("read")  # Opening the file here would drop a lockf.
+                assert (exit_code, shown) == (4, numbered(1, 2)), (lock, kind, exit_code)
+
+
+def test_work_in_progress():
+    start_log()
+    writer = subprocess.Popen(
+        [PROGRAM, "append", "site"], stdin=subprocess.PIPE, stdout=subprocess.PIPE, bufsize=0
+    )
+    writer.stdin.write(lift(4))
+    assert writer.stdout.readline() == numbered(4, 4)
+    overwrite(len(contents()), b"half a batch")
+    assert run("read") == (0, numbered(1, 4), b"")
+
+    marks = contents()[:MARKS_SIZE]
+    overwrite(0, b"torn")
+    expect_short_list(3)
+    overwrite(0, marks)
+
+    writer.kill()
+    writer.wait()
+    expect_short_list(4)
+
+
 test_a_lost_mark()
 test_a_damaged_mark()
+test_another_program_is_no_writer()
+test_work_in_progress()

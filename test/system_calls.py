@@ -106,9 +106,10 @@ def run_traced(arguments, lines=(), options=()):
         return Run(done.returncode, answers.read().splitlines(), done.stderr.splitlines(), calls)
 
 
-def output_of(*arguments, lines=()):
+def output_of(*arguments, lines=(), exit_code=0):
     text = b"\n".join(lines)
-    done = subprocess.run([PROGRAM, *arguments], input=text, capture_output=True, check=True)
+    done = subprocess.run([PROGRAM, *arguments], input=text, capture_output=True)
+    assert done.returncode == exit_code, (arguments, done.returncode, done.stderr)
     return done.stdout.splitlines()
 
 
@@ -224,7 +225,8 @@ def test_a_failed_commit(writers, faults, last_steps, is_cut_off):
         expected_errors.append(UNCLOSED_WARNING)
     assert sorted(run.errors) == sorted(expected_errors), set(run.errors) ^ set(expected_errors)
     assert run.exit_code == 1
-    assert sorted(output_of("read", "site")) == sorted(earlier + run.answers)
+    shown = output_of("read", "site", exit_code=0 if is_cut_off else 4)
+    assert sorted(shown) == sorted(earlier + run.answers)
 
     # A batch that wasn't cut off is whole here, so it's kept, but only by way of a new file.
     later = run_traced(["append", "site"], lifts(99, 99))
