@@ -1,0 +1,81 @@
+#!/usr/bin/env python3
+# Moves the log while the built program has it open. No lift may be confirmed where `read` won't look.
+import fcntl
+import os
+import pathlib
+import subprocess
+import tempfile
+import termios
+import time
+
+PROGRAM = os.environ["PROGRAM"]
+TOP = os.getcwd()
+
+
+def lift(number):
+    return b"Tower 1,%d,2027-01-06T08:30:00.000Z\n" % number
+
+
+def numbered(first, last):
+    return b"".join(b"%d,%s" % (n, lift(n)) for n in range(first, last + 1))
+
+
+def output_of(command, lines=b""):
+    done = subprocess.run([PROGRAM, command, "site"], input=lines, capture_output=True, check=True)
+    return done.stdout
+
+
+def shell(commands):
+    subprocess.run(commands, shell=True, check=True)
+
+
+def every_file():
+    return {path: path.read_bytes() for path in pathlib.Path().rglob("*") if path.is_file()}
+
+
+# In a new folder, makes a log of two lifts and a backup, and returns a writer that has the log open.
+def start_writer():
+    os.chdir(tempfile.mkdtemp(dir=TOP))
+    assert output_of("append", lift(1) + lift(2)) == numbered(1, 2)
+    shell("cp site/lifts.log backup")
+    pipe = subprocess.PIPE
+    writer = subprocess.Popen(
+        [PROGRAM, "append", "site"], stdin=pipe, stdout=pipe, stderr=subprocess.STDOUT, bufsize=0
+    )
+
+    # It takes no input until it has opened the log, so wait for it to take a blank line.
+    writer.stdin.write(b"\n")
+    while any(fcntl.ioctl(writer.stdin, termios.FIONREAD, bytes(4))):
+        assert writer.poll() is None
+        time.sleep(0.001)
+    return writer
+
+
+def send(writer, number):
+    writer.stdin.write(lift(number))
+    return writer.stdout.readline()
+
+
+def expect_refusal(writer):
+    before = every_file()
+    answer = send(writer, 90)
+    assert answer == b"liftlog: line 2: not saved: the log was moved or replaced\n", answer
+    assert every_file() == before
+
+
+def expect_exit(writer, exit_code, last_words):
+    printed, _ = writer.communicate(timeout=60)
+    assert (writer.returncode, printed) == (exit_code, last_words), (writer.returncode, printed)
+
+
+def test_a_backup_in_its_place(move):
+    writer = start_writer()
+    shell(f"{move} && mkdir -p site && cp backup site/lifts.log")
+    expect_refusal(writer)
+    expect_exit(writer, 1, b"liftlog: lines not confirmed: 1\n")
+    assert output_of("read") == numbered(1, 2)
+    assert output_of("append", lift(3)) == numbered(3, 3)
+
+
+for move in ("mv site/lifts.log site/old.log", "mv site old", "rm site/lifts.log", "rm -r site"):
+    test_a_backup_in_its_place(move)
