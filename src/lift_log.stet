@@ -2,6 +2,7 @@
 // folder, since recovery may replace the file, and one on the file, which may have other names.
 must only panic explicitly
 
+import file_details
 import io
 import system
 import ./file_spec { is_whole, mark_in }
@@ -89,6 +90,13 @@ pub fn LiftLog.commit(edit self, lifts: List<Lift>) -> Position fails CommitErro
   // The file really ends there, so the batch leaves no hole and covers nobody's bytes.
   claim before io.File.write_at(_, at, _) {
     io.File.write_at called or (last io.File.size returned size and at == size)
+  }
+
+  // It's the file that a reader would find: the one that the log's name was just seen to stand for.
+  claim before io.File.write_at(_, _, _) {
+    last file_details.metadata(follow: false) returned some(named)
+      and last file_details.metadata_of returned held
+      and (named.device, named.inode) == (held.device, held.inode)
   }
 
   // The batch has one sync, however many lifts it has.

@@ -144,6 +144,68 @@ test "whatever size the open log is given, a lift is readable or else the file i
   expect position == 2 and confirmed_lifts() == lift_range(1, 2)
 }
 
+// What another program may do to the log's names. One that can't be done is skipped.
+type Meddling =
+  | move_file
+  | move_file_back
+  | remove_file
+  | put_copy
+  | put_link
+  | move_folder
+  | move_folder_back
+  | remove_folder
+  | put_folder
+  | put_file_as_folder
+
+// Only the writer's own file has this mode, which tells it from a copy.
+const own_mode = 0o604
+
+fn Meddling.apply(self) {
+  path = file_in("site")
+  match self {
+    :move_file => io.rename_new(path, "site/old.log")
+    :move_file_back => io.rename("site/old.log", path)
+    :remove_file => io.remove(path)
+    :put_copy => {
+      backup = io.read("backup")
+      io.remove(path)
+      io.save_new(path, backup)
+    }
+    :put_link => file_details.make_symlink("old.log", path)
+    :move_folder => io.rename_new("site", "old")
+    :move_folder_back => io.rename("old", "site")
+    :remove_folder => io.remove_tree("site")
+    :put_folder => io.make_folders("site")
+    :put_file_as_folder => io.save_new("site", "")
+  }
+}
+
+test "whatever is done to its names, a log confirms a lift just while it's in its place" (
+  rounds: List<List<Meddling>>,
+) {
+  var log = new_log(), confirmed = 0, has_left = false
+  file_details.chmod(file_in("site"), own_mode)
+  own_file = io.open(file_in("site"))
+  for round in rounds {
+    io.save("backup", own_file.read_all(), durable: false)
+    for meddling in round {
+      meddling.apply() catch io.Error(_) {}
+    }
+
+    has_left = has_left or file_details.metadata(file_in("site"), follow: false)?.mode != own_mode
+
+    if has_left {
+      writes = Disk.write_at.calls.size
+      expect log.commit([lift(confirmed + 1)]) fails _
+      expect log.is_blocked and Disk.write_at.calls.size == writes
+    } else {
+      confirmed += 1
+      expect log.commit([lift(confirmed)]) == confirmed
+      expect confirmed_lifts() == lift_range(1, confirmed)
+    }
+  }
+}
+
 test "a batch that can't be cut off is in doubt" {
   var log = new_log()
   Disk.failing_syncs = 1
