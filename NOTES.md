@@ -4,7 +4,6 @@
 - **How does a damaged log get back into service?** The spec only says to report the damage. So
   nothing is repaired or skipped, and no more lifts are taken until someone restores the file or
   moves it aside.
-- **Should `append` stop if its file is renamed?** It goes on confirming lifts into the renamed file.
 
 ## Rules that must always hold
 1. I'm never told that my lift is saved until it has been synced to the disk.
@@ -19,6 +18,8 @@
 8. If no writer is at work and `read` exits with 0, it has shown me every confirmed lift, short of
    the two double failures below.
 9. `read` changes nothing, needs no right to write, and never gets an `append` or a `recover` refused.
+10. A lift that I send after the log was moved or replaced is never confirmed into a file that `read`
+    won't look at.
 
 ## Other rules that a user would notice
 - A load is a weight in whole kilograms.
@@ -38,7 +39,7 @@
   spoiled a whole block could damage confirmed lifts.
 - A failed write blocks the log just as a failed sync does. A blocked `append` refuses each line
   until its input ends, and the next `append` or `recover` clears the block.
-- If another program resizes or removes an open log, the next batch fails and the log is blocked.
+- If another program resizes an open log, the next batch fails and the log is blocked.
   `append` doesn't see damage that leaves the size alone, and `read` can't reach the lifts behind it.
 - A second `append` or `recover` on a log that's open is refused at once, and doesn't wait. That
   holds even if it finds the file in another folder, by a hard link or a move.

@@ -1,3 +1,4 @@
+import io
 import sim
 import system { FakeDisk }
 import ./helpers { confirmed_lifts, lift, new_log, recovered_lifts }
@@ -20,7 +21,7 @@ fn expect_answers_match(answers: [(Lift, Answer)], saved: [Lift]) {
   for (own, heard) in answers {
     match heard {
       :confirmed(position) => expect saved.get(position - 1) == own
-      :failed(:not_saved(_) | :blocked) => expect not saved.has(own)
+      :failed(:not_saved(_) | :moved | :blocked) => expect not saved.has(own)
       :failed(:in_doubt(_)) | :stopped_waiting => {}
     }
   }
@@ -58,6 +59,17 @@ test "a failed sync fails everyone in its batch, and everyone after them until r
   with Commits = new() {
     expect run(edit recovered, () => commit(lift(1))) == :confirmed(1)
   }
+}
+
+test "a move fails everyone in the next batch, and everyone after them" {
+  var log = new_log()
+  io.rename("site", "old")
+  before = io.read("old/lifts.log")
+  for index, (_, heard) in write_together(edit log, writers: 5, lifts_each: 2) {
+    expect heard == :failed(if index % 2 == 0 { :moved } else { :blocked })
+  }
+
+  expect io.read("old/lifts.log") == before
 }
 
 test "a writer that stops waiting doesn't block the log" {

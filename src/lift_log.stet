@@ -16,6 +16,7 @@ import ./writer_sign
 pub type CommitError =
   | not_saved(io.Error)  // The batch wasn't written, or has been cut off again.
   | in_doubt(io.Error)   // The disk failed, and recovery may keep all of the batch or none.
+  | moved                // The log's name no longer stands for the file, so nothing was written.
   | blocked              // An earlier batch failed, so this one wasn't written.
 
 pub CommitError is Shown {
@@ -23,6 +24,7 @@ pub CommitError is Shown {
     match self {
       :not_saved(cause) => "not saved: {cause}"
       :in_doubt(cause) => "not confirmed, but may have been saved: {cause}"
+      :moved => "not saved: the log was moved or replaced"
       :blocked => "not saved: the log is blocked until recovery has run"
     }
   }
@@ -30,6 +32,7 @@ pub CommitError is Shown {
 
 pub type LiftLog {
   lock: io.Lock,
+  path: Path,
   file: io.File,
   spare: Slot = :first,  // where the next mark goes
   pub readonly end: Boundary,
@@ -59,6 +62,7 @@ pub fn LiftLog.open(folder: Path) -> LiftLog {
   claim before recovery.recover(path) { io.lock returned _ and path == file_in(folder) }
   claim if succeeds {
     not result.is_blocked
+      and result.path == file_in(folder)
       and any recovery.recover returned recovered { result.end == recovered.end }
   }
 
@@ -71,7 +75,15 @@ pub fn LiftLog.open(folder: Path) -> LiftLog {
   lock = io.lock("{folder}/", wait: 0s) catch io.Error { reason: :busy, .. } { fail InUse {} }
   recovery.Recovered { file, end, report } = recovery.recover(file_in(folder))
   writer_sign.put_up(file)
-  LiftLog { lock, file, end, recovery: report }
+  LiftLog { lock, path: file_in(folder), file, end, recovery: report }
+}
+
+// Whether the latest look at this name found the file that's held open, and no link to it.
+spec fn was_seen_at(path: Path) -> Bool {
+  last file_details.metadata(name, follow: false) returned some(named)
+    and name == path
+    and last file_details.metadata_of returned held
+    and (named.device, named.inode) == (held.device, held.inode)
 }
 
 // Saves the lifts with one sync, and returns the position of the first. The others follow it.
@@ -93,11 +105,8 @@ pub fn LiftLog.commit(edit self, lifts: List<Lift>) -> Position fails CommitErro
   }
 
   // It's the file that a reader would find: the one that the log's name was just seen to stand for.
-  claim before io.File.write_at(_, _, _) {
-    last file_details.metadata(follow: false) returned some(named)
-      and last file_details.metadata_of returned held
-      and (named.device, named.inode) == (held.device, held.inode)
-  }
+  claim before io.File.write_at(_, _, _) { was_seen_at(old @path) }
+  claim if fails :moved { not was_seen_at(old @path) and io.File.write_at never called }
 
   // The batch has one sync, however many lifts it has.
   claim io.File.sync.calls.size <= 1
@@ -152,11 +161,13 @@ pub fn LiftLog.commit(edit self, lifts: List<Lift>) -> Position fails CommitErro
   }
 
   claim if fails { @end == old @end }
+  claim @path == old @path
 
-  // A batch fails just when the disk does, the file has the wrong size or the log is blocked. Any
-  // failure blocks the log, and a blocked log writes nothing.
+  // A batch fails just when the disk does, the file isn't seen in its place or has the wrong size,
+  // or the log is blocked. Any failure blocks the log, and a blocked log writes nothing.
   claim fails
     == (old @is_blocked
+      or not was_seen_at(old @path)
       or io.File.write_at failed _
       or io.File.sync failed _
       or io.File.size failed _
@@ -170,7 +181,11 @@ pub fn LiftLog.commit(edit self, lifts: List<Lift>) -> Position fails CommitErro
   batch = layout.encode_batch(@end.lift_count, lifts)
   end = @end.after(batch.size, lifts.size) else panic("no disk holds 2^56 bytes or lifts")
 
-  // Locks don't stop another program from cutting the file, and nobody could read past the hole.
+  // Locks don't stop another program from moving the file, and nobody would look for it there.
+  is_in_place = @is_in_place() catch cause { fail CommitError.not_saved(cause) }
+  if not is_in_place { fail CommitError.moved }
+
+  // Nor do they stop it from cutting the file, and nobody could read past the hole.
   file_size = @file.size() catch cause { fail CommitError.not_saved(cause) }
   if file_size != @end.offset { fail CommitError.not_saved(@file.error(:changed)) }
 
@@ -191,6 +206,14 @@ pub fn LiftLog.commit(edit self, lifts: List<Lift>) -> Position fails CommitErro
   first = @end.lift_count + 1
   (@end, @spare, @is_blocked) = (end, @spare.other(), false)
   first
+}
+
+// Returns whether the log's name still stands for the open file. A link to it doesn't count, since
+// recovery refuses one.
+fn LiftLog.is_in_place(self) -> Bool {
+  named = file_details.metadata(@path, follow: false) else return false
+  held = file_details.metadata_of(@file)
+  named.device == held.device and named.inode == held.inode
 }
 
 // Removes a failed batch, and returns whether it's gone for good. This closes the file.

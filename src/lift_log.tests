@@ -60,14 +60,19 @@ test "by whatever name a second writer comes, no confirmed lift is written over"
   io.make_folders("site")
   io.save(file_in("site"), sample_log([1], marked: each(0, 1)).bytes)
   var log = LiftLog.open("site"), confirmed: List<(Int, Lift)> = [(1, lift(1))]
-  each(Alias.all).make()
+  alias = each(Alias.all)
+  alias.make()
 
   {
     var second = LiftLog.open("other")
     confirmed.push((second.commit([lift(2)]), lift(2)))
   } catch _ {}
 
+  // A writer stops while its file is away, so it's brought back for this batch.
+  if alias is :moved_file { io.rename(file_in("other"), file_in("site")) }
   confirmed.push((log.commit([lift(3)]), lift(3)))
+  if alias is :moved_file { alias.make() }
+
   var saved = List<(Int, Lift)>()
   _ = read("other", (position, found) => saved.push((position, found)))
   expect saved == confirmed
@@ -196,7 +201,8 @@ test "whatever is done to its names, a log confirms a lift just while it's in it
 
     if has_left {
       writes = Disk.write_at.calls.size
-      expect log.commit([lift(confirmed + 1)]) fails _
+      reason: CommitError = if log.is_blocked { :blocked } else { :moved }
+      expect log.commit([lift(confirmed + 1)]) fails CommitError(error) and error == reason
       expect log.is_blocked and Disk.write_at.calls.size == writes
     } else {
       confirmed += 1
@@ -204,6 +210,40 @@ test "whatever is done to its names, a log confirms a lift just while it's in it
       expect confirmed_lifts() == lift_range(1, confirmed)
     }
   }
+}
+
+test "a log that's moved away and back is only blocked if a batch came meanwhile" {
+  var log = new_log()
+  (away, back) = each(
+    (Meddling.move_file, Meddling.move_file_back),
+    (Meddling.move_folder, Meddling.move_folder_back),
+  )
+  away.apply()
+  back.apply()
+  expect log.commit([lift(1)]) == 1
+
+  away.apply()
+  expect log.commit([lift(2)]) fails :moved
+  back.apply()
+  expect log.commit([lift(2)]) fails :blocked
+  log.close()
+  expect recovered_lifts() == [lift(1)]
+}
+
+test "a link to the moved file doesn't stand in for it" {
+  var log = new_log()
+  Meddling.move_file.apply()
+  Meddling.put_link.apply()
+  expect log.commit([lift(1)]) fails :moved
+}
+
+test "a batch isn't written if the log's name can't be looked up" {
+  var log = new_log()
+  FileInfo.stat.answer_next(:failed(:denied))
+  expect log.commit([lift(1)]) fails :not_saved(io.Error { reason: :denied, .. })
+  expect log.commit([lift(1)]) fails :blocked
+  log.close()
+  expect recovered_lifts() == []
 }
 
 test "a batch that can't be cut off is in doubt" {

@@ -77,5 +77,27 @@ def test_a_backup_in_its_place(move):
     assert output_of("append", lift(3)) == numbered(3, 3)
 
 
+def test_moving_it_back(name):
+    writer = start_writer()
+    shell(f"mv {name} away")
+    expect_refusal(writer)
+    shell(f"mv away {name}")
+    assert send(writer, 91).endswith(b"not saved: the log is blocked until recovery has run\n")
+    expect_exit(writer, 1, b"liftlog: lines not confirmed: 2\n")
+    assert output_of("read") == numbered(1, 2)
+
+
+def test_away_and_back_between_batches(name):
+    writer = start_writer()
+    assert send(writer, 3) == numbered(3, 3)
+    shell(f"mv {name} away && mv away {name}")
+    assert send(writer, 4) == numbered(4, 4)
+    expect_exit(writer, 0, b"")
+    assert output_of("read") == numbered(1, 4)
+
+
 for move in ("mv site/lifts.log site/old.log", "mv site old", "rm site/lifts.log", "rm -r site"):
     test_a_backup_in_its_place(move)
+for name in ("site/lifts.log", "site"):
+    test_moving_it_back(name)
+    test_away_and_back_between_batches(name)
