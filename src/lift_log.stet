@@ -108,6 +108,10 @@ pub fn LiftLog.commit(edit self, lifts: List<Lift>) -> Position fails CommitErro
   claim before io.File.write_at(_, _, _) { was_seen_at(old @path) }
   claim if fails :moved { not was_seen_at(old @path) and io.File.write_at never called }
 
+  // It can't refuse a batch for that without having looked.
+  claim old @is_blocked or file_details.metadata(old @path, follow: false) called
+  claim not file_details.metadata returned some(_) or file_details.metadata_of called
+
   // The batch has one sync, however many lifts it has.
   claim io.File.sync.calls.size <= 1
 
