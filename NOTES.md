@@ -1,9 +1,7 @@
 # Notes
 
 ## Open questions about the spec
-- **How does a damaged log get back into service?** The spec only says to report the damage. So
-  nothing is repaired or skipped, and no more lifts are taken until someone restores the file or
-  moves it aside.
+None.
 
 ## Rules that must always hold
 1. I'm never told that my lift is saved until it has been synced to the disk.
@@ -17,9 +15,16 @@
 7. Lifts that are waiting at the same time share one sync.
 8. If no writer is at work and `read` exits with 0, it has shown me every confirmed lift, short of
    the two double failures below.
-9. `read` changes nothing, needs no right to write, and never gets an `append` or a `recover` refused.
+9. `read` and `gaps` change nothing, need no right to write, and never get an `append` or a `recover`
+   refused.
 10. A lift that I send after the log was moved or replaced is never confirmed into a file that `read`
     won't look at.
+11. However often I send a numbered lift, through any writers and crashes, the log has it at most
+    once, and every confirmation gives the same position.
+12. When my lift is confirmed, even as a repeat, that very lift is synced at the position that I'm
+    given.
+13. `gaps` calls a number between a crane's lowest and highest missing just when `read` wouldn't
+    show it.
 
 ## Other rules that a user would notice
 - A load is a weight in whole kilograms.
@@ -28,8 +33,18 @@
   A zone needs its minutes, as in +05:00 or +0500, so that a line that was cut short is refused.
 - Blank lines are skipped, and spaces around a field are dropped. A bad line doesn't stop the others.
 - With several writers, positions needn't follow the order of the input.
-- A lift that's sent twice is saved twice. One whose caller heard nothing, because of a crash, may
-  be in the log, so look before you send it again.
+- A lift without a number is saved each time that it's sent. One whose caller heard nothing, because
+  of a crash, may be in the log, so look before you send it again.
+- A crane's exact name and a number identify a lift for as long as the log lasts. Sent again with
+  the same load and instant, it's a repeat, and is confirmed at its first position. With any other,
+  it's a conflict, which is refused and harms nothing else.
+- Of copies that arrive together, the first to reach the batch is saved. With several writers, that
+  needn't be the first in the input.
+- Repeats and conflicts are answered with their batch, and hear its failure if it fails, even if the
+  first copy was saved long ago. "Not saved" then means that this line added nothing to the log.
+- A batch with nothing new writes and syncs nothing. It still fails, and blocks the log, if the log
+  was moved or resized.
+- `repeats: N` comes once every line is answered, ahead of any reason for a nonzero exit code.
 - A failed batch is cut off the file before its callers hear "not saved". Where that can't be done,
   they hear that their lifts "may have been saved", and recovery keeps all of that batch or none.
 - A batch has one sync, and the next batch's saves its mark. So two double failures go unseen, and
@@ -53,6 +68,8 @@
   torn batch's lifts happen to spell. With no such sign, all from the broken batch on is dropped.
 - If one mark can't be read, a broken batch just after the other is damage, even if it's the last.
   It may have been only an unfinished tail, but nothing shows which of the marks was the later.
-- `read` prints the lifts before any damage, and none after it.
+- `read` prints the lifts before any damage, and none after it. `gaps` then prints no cranes. Where
+  `read` exits with 4, `gaps` does too, after it has printed the cranes for the lifts that are shown.
+- A damaged log is never repaired, and takes no more lifts. What `read` shows goes into a new log.
 - `append` pauses while nobody reads its output. If that can't be written, as on a full disk, it goes
   on saving lifts, and says at the end that its answers were lost.
