@@ -4,16 +4,17 @@
 //     4096   mark slot 1   the same
 //     8192   batches, back to back, each with
 //              a header    lifts before it u64, body size u64, body checksum u32, checksum u32
-//              a body      its lifts, in Stet's binary format
+//              a body      a list of its lifts and then, if any has a number, a list of each one's
+//                          number or none, both in Stet's binary format
 //
 // A mark says how far the file is known to have been synced. It's what tells damage from an
 // unfinished tail, since the two look alike. Marks are written to the slots in turn, and each slot
 // has a disk block to itself, so a torn write spoils at most one.
 must only panic explicitly
 
-import bytes
+import bytes { Bytes }
 import crc
-import ./lifts { Lift }
+import ./lifts { CraneName, Lift }
 
 const magic: Str = "LIFTLOG1"
 const block_size = 4096
@@ -51,6 +52,12 @@ pub proof fn each_slot_has_its_own_block(slot: Slot, other: Slot) {
 }
 
 pub data Header { lifts_before: Size, body_size: Size, body_checksum: u32 }
+
+// Numbers are stored apart from their lifts, so a log without any is just what it was before lifts
+// had them, and the versions from then can still read it.
+data StoredLift { crane: CraneName, load_kg: u64, at: Moment }
+
+StoredLift is Bytes { is_saved = true }
 
 fn with_checksum(take fields: List<u8>) -> List<u8> {
   fields.put_le32(crc.crc32c(0, fields))
@@ -91,9 +98,23 @@ pub fn mark_blocks(synced: Boundary) -> List<u8> {
 pub fn empty_log() -> List<u8> { mark_blocks(start) }
 
 pub fn encode_batch(lifts_before: Size, lifts: List<Lift>) -> List<u8> {
-  body = bytes.encode(lifts)
+  body = encode_lifts(lifts)
   encode_header(Header { lifts_before, body_size: body.size, body_checksum: crc.crc32c(0, body) })
     + body
+}
+
+fn encode_lifts(lifts: List<Lift>) -> List<u8> {
+  var body = bytes.encode(lifts.map(lift => StoredLift {
+    crane: lift.crane,
+    load_kg: lift.load_kg,
+    at: lift.at,
+  }))
+
+  if lifts.any(lift => lift.number is not none) {
+    bytes.encode_to(lifts.map(lift => lift.number), edit body)
+  }
+
+  body
 }
 
 fn encode_header(header: Header) -> List<u8> {
@@ -116,7 +137,20 @@ pub fn decode_header(header: [u8]) -> Header? {
 
 pub fn decode_body(header: Header, body: [u8]) -> List<Lift>? {
   if crc.crc32c(0, body) != header.body_checksum { return none }
-  bytes.try_decode<List<Lift>>(body)
+  decode_lifts(body)
+}
+
+fn decode_lifts(body: [u8]) -> List<Lift>? {
+  var offset = 0, lifts = List<Lift>()
+  stored = try bytes.try_decode_at<List<StoredLift>>(body, edit offset)
+  lifts.reserve(stored.size)
+  for StoredLift { crane, load_kg, at } in take stored { lifts.push(Lift { crane, load_kg, at }) }
+  if offset == body.size { return lifts }
+
+  numbers = try bytes.try_decode<List<u64?>>(try body.slice(offset, body.size))
+  if numbers.size != lifts.size { return none }
+  for index, number in numbers { lifts[index].number = number }
+  lifts
 }
 
 pub proof fn a_mark_reads_back(synced: Boundary) {

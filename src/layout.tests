@@ -54,3 +54,13 @@ test "the format stays the same" {
   expect codec.hex(batch[..header_size]) == "07000000000000001b00000000000000eebd719a5b714bac"
   expect codec.hex(batch[header_size..]) == "a203ad4212a1a0f81e0080982817650642543119c4090042543200"
 }
+
+test "numbers follow the lifts, which are stored as they are without them" {
+  batch = encode_batch(7, [sample[0], Lift { ..sample[1], number: 300 }])
+  expect codec.hex(batch[header_size..]) == codec.hex(encode_lifts(sample)) + "62e0192c01"
+}
+
+test "a body needs a number or none for each lift, and nothing more" {
+  numbers = each("6101", "63010203", "6201", "62010200")
+  expect codec.from_hex(numbers) is some(rest) and decode_lifts(encode_lifts(sample) + rest) is none
+}

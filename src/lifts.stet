@@ -1,5 +1,4 @@
 // What a console records about a lift, and the line of text that stands for it.
-import bytes { Bytes }
 import time
 
 // A name has to fit in one field of one line, and be safe to show on a terminal.
@@ -9,14 +8,18 @@ fn is_crane_name(name: Str) -> Bool {
   not name.is_empty() and name.chars.all(c => c != ',' and not c.is_unsafe_to_print())
 }
 
-pub data Lift { crane: CraneName, load_kg: u64, at: Moment }
-
-pub Lift is Bytes { is_saved = true }
+pub data Lift {
+  crane: CraneName,
+  number: u64? = none,  // the console's own, which with the crane identifies the lift
+  load_kg: u64,
+  at: Moment,
+}
 
 pub table InvalidLift | message: LogLine {
   not_utf8            | "it isn't UTF-8"
-  wrong_fields        | "expected CRANE,KILOGRAMS,TIME"
+  wrong_fields        | "expected CRANE,KILOGRAMS,TIME or CRANE,#NUMBER,KILOGRAMS,TIME"
   bad_crane           | "the crane's name is empty or has a control character"
+  bad_number          | "the number isn't one from #0 to #18446744073709551615"
   bad_load            | "the load isn't a whole number of kilograms"
   bad_time            | "the time isn't like 2027-01-06T08:30:00Z"
 }
@@ -27,15 +30,30 @@ fn parse_time(text: Str) -> Moment? {
   time.parse(text)
 }
 
-// Reads a line such as "Tower 1,2500,2027-01-06T08:30:00Z".
+// Without a #, the extra field is likelier to come from a stray comma, as in a load of 2,500.
+fn parse_number(field: Str) -> u64 {
+  digits = field.strip_prefix("#") else fail InvalidLift.wrong_fields
+  digits.to_u64() else fail InvalidLift.bad_number
+}
+
+// Reads a line such as "Tower 1,2500,2027-01-06T08:30:00Z", which may have a number such as "#42"
+// as its second field.
 pub fn Lift.parse(line: [u8]) -> Lift {
   text = line.utf8() else fail InvalidLift.not_utf8
-  [crane, load, at] = text.split(',').list() else fail InvalidLift.wrong_fields
+  var fields = text.split(',').list()
+  number: u64? = if fields.size == 4 { parse_number(fields.remove(1).trim()) } else { none }
+  [crane, load, at] = fields else fail InvalidLift.wrong_fields
   Lift {
     crane: CraneName.of(copy crane.trim()) else fail InvalidLift.bad_crane,
+    number,
     load_kg: load.trim().to_u64() else fail InvalidLift.bad_load,
     at: parse_time(at.trim()) else fail InvalidLift.bad_time,
   }
 }
 
-pub fn Lift.line(self) -> Text { "{@crane},{@load_kg},{time.format(@at)}" }
+pub fn Lift.line(self) -> Text {
+  match @number {
+    some(number) => "{@crane},#{number},{@load_kg},{time.format(@at)}"
+    none => "{@crane},{@load_kg},{time.format(@at)}"
+  }
+}

@@ -46,6 +46,7 @@ test "a lift that was read shows as a line that reads the same" (
   line = "{crane},{load_kg},{Moment.from_seconds(seconds)}"
   lift = Lift.parse(line) catch e {
     expect e is :wrong_fields | :bad_crane
+      or (e is :bad_number and crane.has(',') and crane.has('#'))
     return
   }
 
@@ -56,10 +57,27 @@ test "a lift that was read shows as a line that reads the same" (
 test "a line that's cut short is never taken for a different lift" (load_kg: u64, minutes: u8) {
   (hh, mm) = (Int(minutes / 60).zero_pad(2), Int(minutes % 60).zero_pad(2))
   zone = each("Z", "+{hh}:{mm}", "-{hh}:{mm}", "+{hh}{mm}", "-{hh}{mm}")
-  line = "Tower 1,{load_kg},2027-01-06T08:30:00{each("", ".25")}{zone} "
+  line = "Tower 1,{each("", "#42,")}{load_kg},2027-01-06T08:30:00{each("", ".25")}{zone} "
   whole = Lift.parse(line)
   for size in 0..line.size {
     cut = Lift.parse(line.bytes[..size]) catch _ { continue }
     expect cut == whole
   }
+}
+
+test "a number is shown without its leading zeros or the spaces around it" (number: u64) {
+  lift = Lift.parse("T1, #{each("", "0", "0".repeat(30))}{number} ,5,2027-01-06T08:30:00Z")
+  expect lift.number == number and lift.line() == "T1,#{number},5,2027-01-06T08:30:00.000Z"
+  expect Lift.parse(lift.line()) == lift
+}
+
+test "a number is only digits, straight after the #, and fits in 64 bits" {
+  number = each("#", "#+3", "#-0", "# 3", "##3", "#3a", "#1_0", "#٣", "#18446744073709551616")
+  expect Lift.parse("T1,{number},5,2027-01-06T08:30:00Z") fails :bad_number
+}
+
+test "only the second of four fields is a number" {
+  expect Lift.parse("#3,5,2027-01-06T08:30:00Z") is Lift { crane: "#3", number: none, .. }
+  expect Lift.parse("T1,#3,2027-01-06T08:30:00Z") fails :bad_load
+  expect Lift.parse("T1,{each("5,#3", "#3,#4,5")},2027-01-06T08:30:00Z") fails :wrong_fields
 }

@@ -22,7 +22,7 @@ claim never uses LiftLog.commit except [group_commit.serve_batch]
 
 // Keeps a crash-safe log of crane lifts in a folder.
 type Command =
-  | append(folder: cli.File, AppendOptions)  // save each CRANE,KILOGRAMS,TIME line of the input
+  | append(folder: cli.File, AppendOptions)  // save each CRANE,[#NUMBER,]KILOGRAMS,TIME line
   | read(folder: cli.File)                   // print the confirmed lifts
   | recover(folder: cli.File)                // check the log, and drop an unfinished tail
 
