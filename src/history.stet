@@ -226,8 +226,13 @@ pub fn read_confirmed(file: io.File, synced: Boundary, visit: fn(Position, Lift)
 fn pass_on(position: Position, lift: Lift, visit: fn(Position, Lift)) { visit(position, lift) }
 
 // Returns the end of the last whole batch after the mark `synced`, or `synced` if there's none.
-// Such a batch may have been confirmed, since a power cut can lose the newest mark.
-pub fn end_of_whole_batches(file: io.File, synced: Boundary) -> Boundary {
+// Such a batch may have been confirmed, since a power cut can lose the newest mark. Their lifts are
+// passed to `visit`, in order.
+pub fn end_of_whole_batches(
+  file: io.File,
+  synced: Boundary,
+  visit: fn(Position, Lift),
+) -> Boundary {
   claim if succeeds {
     result.offset >= synced.offset and result.lift_count >= synced.lift_count
   }
@@ -252,6 +257,15 @@ pub fn end_of_whole_batches(file: io.File, synced: Boundary) -> Boundary {
     }
   }
 
+  // The lifts that are passed on are those batches' own, in order, and none is left out.
+  claim before pass_on(position, lift, _) {
+    position == synced.lift_count + pass_on.calls.size + 1 and every contents: List<u8> {
+      if io.holds(file.name, contents) { lift_at(contents, synced, position) == lift }
+    }
+  }
+
+  claim if succeeds { pass_on.calls.size == result.lift_count - synced.lift_count }
+
   file_size = file.size()
   var at = synced, input = file.reader(at: at.offset)
   while at.offset < file_size {
@@ -259,12 +273,19 @@ pub fn end_of_whole_batches(file: io.File, synced: Boundary) -> Boundary {
     invariant input.position() == at.offset
     invariant every contents: List<u8> {
       if io.holds(file.name, contents) {
-        contents.size == file_size and is_whole(contents, synced, at)
+        contents.size == file_size and is_whole(contents, synced, at) and every position: Position {
+          if position > at.lift_count {
+            lift_at(contents, synced, position) == lift_at(contents, at, position)
+          }
+        }
       }
     }
 
+    invariant pass_on.calls.size == at.lift_count - synced.lift_count
+
     spec batch_start = at
-    _ = read_batch(edit input, edit at, file_size) catch Problem(problem) {
+    lifts_before = at.lift_count
+    lifts = read_batch(edit input, edit at, file_size) catch Problem(problem) {
       // Nothing is written after a batch until it has been synced, so only the last can be torn.
       has_later_batch = match problem {
         :bad_body => input.position() < file_size
@@ -280,6 +301,12 @@ pub fn end_of_whole_batches(file: io.File, synced: Boundary) -> Boundary {
       if io.holds(file.name, contents) { is_whole(contents, synced, at) }
     } by {
       file_spec.whole_runs_join(contents, synced, batch_start, at)
+    }
+
+    for index, lift in lifts {
+      invariant pass_on.calls.size == lifts_before + index - synced.lift_count
+
+      pass_on(lifts_before + index + 1, lift, visit)
     }
   }
 

@@ -24,7 +24,7 @@ fn read_all(bytes: [u8]) -> (Int, Damage?) {
 
 fn whole_end(bytes: [u8]) -> Boundary {
   file = file_with(bytes)
-  end_of_whole_batches(file, read_marks(file).synced)
+  end_of_whole_batches(file, read_marks(file).synced, (_, _) => {})
 }
 
 test "the lifts up to the later mark are read in order" {

@@ -59,7 +59,7 @@ pub fn create_if_missing(folder: Path) {
 // log is already open for writing, here or in another process.
 pub fn LiftLog.open(folder: Path) -> LiftLog {
   // Recovery runs under the lock, and the next batch goes where it says that the log ends.
-  claim before recovery.recover(path) { io.lock returned _ and path == file_in(folder) }
+  claim before recovery.recover(path, _) { io.lock returned _ and path == file_in(folder) }
   claim if succeeds {
     not result.is_blocked
       and result.path == file_in(folder)
@@ -73,7 +73,7 @@ pub fn LiftLog.open(folder: Path) -> LiftLog {
   claim never uses files except [io.lock, recovery.recover, writer_sign.put_up]
 
   lock = io.lock("{folder}/", wait: 0s) catch io.Error { reason: :busy, .. } { fail InUse {} }
-  recovery.Recovered { file, end, report } = recovery.recover(file_in(folder))
+  recovery.Recovered { file, end, report } = recovery.recover(file_in(folder), (_, _) => {})
   writer_sign.put_up(file)
   LiftLog { lock, path: file_in(folder), file, end, recovery: report }
 }

@@ -6,8 +6,9 @@ import file_details
 import io
 import system
 import ./file_spec { is_whole, mark_in }
-import ./history
+import ./history { Position }
 import ./layout { Boundary }
+import ./lifts { Lift }
 
 pub data Report {
   lift_count: Size,       // the lifts that the log now has
@@ -67,12 +68,12 @@ spec fn covers_a_lost_mark(path: Path, size: Int) -> Bool {
 }
 
 // The caller has to hold the lock on the file's folder. If this finds `Damage`, it has changed
-// nothing.
-pub fn recover(path: Path) -> Recovered {
+// nothing. If it succeeds, it has passed just the lifts that it kept to `visit`, in order.
+pub fn recover(path: Path, visit: fn(Position, Lift)) -> Recovered {
   // No other writer can have the file, by any name, from before it's checked. That goes for a copy
   // too.
   claim before history.read_marks(_) { is_all_locked() }
-  claim before history.end_of_whole_batches(_, _) { is_all_locked() }
+  claim before history.end_of_whole_batches(_, _, _) { is_all_locked() }
   claim if succeeds { is_all_locked() }
 
   // Nothing is changed until confirmed history has been checked, and none of that is cut off.
@@ -90,7 +91,7 @@ pub fn recover(path: Path) -> Recovered {
     file.name == path.display() and is_the_mark(synced)
   }
 
-  claim before history.end_of_whole_batches(file, synced) {
+  claim before history.end_of_whole_batches(file, synced, _) {
     file.name == path.display() and is_the_mark(synced)
   }
 
@@ -118,7 +119,7 @@ pub fn recover(path: Path) -> Recovered {
   // A batch after the mark may be one whose sync failed, so it's never marked where it lies.
   claim before io.File.write_at(_, _, _) {
     replace_with_copy returned _
-      or every history.end_of_whole_batches(_, synced) returned end { end == synced }
+      or every history.end_of_whole_batches(_, synced, _) returned end { end == synced }
   }
 
   // The end is written to the spare slot and then to the other, each time with all before it
@@ -158,9 +159,9 @@ pub fn recover(path: Path) -> Recovered {
 
   var file = open_alone(path)
   marks = history.read_marks(file)
-  bytes_after_mark = history.read_confirmed(file, marks.synced, (_, _) => {})
+  bytes_after_mark = history.read_confirmed(file, marks.synced, visit)
 
-  var end = history.end_of_whole_batches(file, marks.synced)
+  var end = history.end_of_whole_batches(file, marks.synced, (_, _) => {})
   prove every contents: List<u8> {
     every other: Boundary {
       if io.holds(path.display(), contents) and is_whole(contents, layout.start, other) {
@@ -181,8 +182,9 @@ pub fn recover(path: Path) -> Recovered {
   if end != marks.synced or marks.has_unreadable {
     file = replace_with_copy(file, path, marks.synced, end)
 
-    // The system may have forgotten unsynced bytes while they were copied, so look again.
-    end = history.end_of_whole_batches(file, marks.synced)
+    // The system may have forgotten unsynced bytes while they were copied, so look again. Only now
+    // is it known which lifts after the mark are kept.
+    end = history.end_of_whole_batches(file, marks.synced, visit)
   }
 
   // An earlier run may have been killed after it made the file, and before it synced the name.

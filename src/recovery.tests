@@ -1,5 +1,5 @@
 import system { FakeDisk }
-import ./helpers { sample_log, with_byte_changed }
+import ./helpers { lift_range, sample_log, with_byte_changed }
 import ./history { Damage }
 import ./layout { Slot }
 
@@ -7,6 +7,18 @@ with Fs, Disk, FileInfo, FileControl = FakeDisk.new()
 
 fn report_of(lift_count: Size) -> Report {
   Report { lift_count, unmarked_lifts: 0, dropped_bytes: 0, has_mended_mark: false }
+}
+
+// Recovers a sample log, and checks that the lifts that were passed on are just those that it kept.
+fn recover_log() -> Recovered {
+  var seen = List<Lift>()
+  recovered = recover("log", (position, lift) => {
+    seen.push(lift)
+    expect position == seen.size
+  })
+
+  expect seen == lift_range(1, recovered.end.lift_count)
+  recovered
 }
 
 fn batches_in(log: [u8]) -> [u8] { log[layout.start.offset..] }
@@ -22,7 +34,7 @@ fn expect_settled(expected: helpers.SampleLog) {
 test "a sound log keeps its lifts" {
   log = sample_log([2, 1], marked: 2)
   io.save("log", log.bytes)
-  expect recover("log").report == report_of(3)
+  expect recover_log().report == report_of(3)
   expect_settled(log)
 }
 
@@ -30,14 +42,14 @@ test "an unfinished tail is dropped" {
   log = sample_log([2, 3], marked: 1)
   torn_size = each(1, layout.header_size, layout.header_size + 5)
   io.save("log", log.bytes[..log.boundaries[1].offset + torn_size])
-  expect recover("log").report == Report { ..report_of(2), dropped_bytes: torn_size }
+  expect recover_log().report == Report { ..report_of(2), dropped_bytes: torn_size }
   expect_settled(sample_log([2], marked: 1))
 }
 
 test "a whole batch whose mark was lost is kept" {
   log = sample_log([2, 3], marked: 1)
   io.save("log", log.bytes + [7, 7, 7])
-  expect recover("log").report == Report { ..report_of(5), unmarked_lifts: 3, dropped_bytes: 3 }
+  expect recover_log().report == Report { ..report_of(5), unmarked_lifts: 3, dropped_bytes: 3 }
   expect_settled(log)
 }
 
@@ -51,14 +63,14 @@ test "a batch whose sync failed isn't marked until it's really on the disk" {
   expect file.sync() fails _
   expect Disk.has_lost_writes()
 
-  expect recover("log").report.lift_count == 602
+  expect recover_log().report.lift_count == 602
   expect_settled(log)
 }
 
 test "an unreadable mark is written again" {
   log = sample_log([2, 1], marked: 2)
   io.save("log", with_byte_changed(log.bytes, each(Slot.all).offset))
-  expect recover("log").report is Report { lift_count: 3, has_mended_mark: true, .. }
+  expect recover_log().report is Report { lift_count: 3, has_mended_mark: true, .. }
   expect_settled(log)
 }
 
@@ -67,7 +79,7 @@ test "a damaged log is reported and left as it is" {
   at = log.boundaries[each(0, 1)]
   damaged = with_byte_changed(log.bytes, at.offset)
   io.save("log", damaged)
-  expect recover("log") fails Damage(damage) and damage == Damage { at, problem: :bad_header }
+  expect recover_log() fails Damage(damage) and damage == Damage { at, problem: :bad_header }
   expect io.read("log") == damaged
 }
 
@@ -84,7 +96,7 @@ test "any harm to a confirmed batch is reported, whichever marks are harmed with
     if spoils_later and not spoils_earlier and damaged.size == log.boundaries[2].offset { continue }
 
     io.save("log", damaged, durable: false)
-    expect recover("log") fails Damage(_)
+    expect recover_log() fails Damage(_)
     expect io.read("log") == damaged
   }
 }
@@ -93,10 +105,10 @@ test "a disk error at any step of recovery is made good by the next one" {
   log = sample_log([2, 3], marked: each(1, 2))
   io.save("log", log.bytes + [7, 7, 7])
   Fs.failing_changes = [each(0..18)]
-  _ = recover("log") catch io.Error(_) {}
+  _ = recover_log() catch io.Error(_) {}
   Fs.failing_changes = []
 
-  expect recover("log").report.lift_count == 5
+  expect recover_log().report.lift_count == 5
   expect_settled(log)
 }
 
@@ -109,25 +121,24 @@ test "a power cut at any step of recovery loses nothing" {
   )
   Disk.garbles_torn_writes = true
   Disk.power_loss_after = each(0..18)
-  _ = recover("log") catch io.Error(_) {}
+  _ = recover_log() catch io.Error(_) {}
   Disk.restart(each(0..8))
 
-  expect recover("log").report.lift_count == 5
+  expect recover_log().report.lift_count == 5
   expect_settled(log)
 }
 
 test "the tests above try every step of recovery" {
   io.save("log", sample_log([2, 3], marked: 1).bytes + [7, 7, 7])
   changes_before = Disk.changes_tried
-  _ = recover("log")
+  _ = recover_log()
   expect Disk.changes_tried - changes_before < 18
 }
 
 test "a copy that takes many reads is faithful" {
   log = sample_log([9000, 9000, 2], marked: 2)
   io.save("log", log.bytes + [7, 7, 7])
-  expect recover("log").report
-    == Report { ..report_of(18_002), unmarked_lifts: 2, dropped_bytes: 3 }
+  expect recover_log().report == Report { ..report_of(18_002), unmarked_lifts: 2, dropped_bytes: 3 }
   expect_settled(log)
 }
 
