@@ -2,10 +2,43 @@
 import ./layout { Boundary }
 import ./lift_log { LiftLog }
 import ./lifts { Lift }
+import ./register { Outcome }
 
 // Returns a lift that's different for each number.
 pub fn lift(number: Size) -> Lift {
   Lift { crane: "T{number % 3}", load_kg: u64(number), at: Moment.from_seconds(1_800_000_000) }
+}
+
+pub fn numbered_lift(number: Size) -> Lift { Lift { ..lift(number), number: u64(number) } }
+
+// Stands for one of so few lifts that generated ones often repeat or conflict.
+pub data Sent { is_lower_case: Bool, number: SmallNumber?, is_heavier: Bool, is_later: Bool }
+
+pub type SmallNumber = u64 where it <= 3
+
+pub fn Sent.lift(self) -> Lift {
+  Lift {
+    crane: if @is_lower_case { "tower" } else { "Tower" },
+    number: @number,
+    load_kg: if @is_heavier { 501 } else { 500 },
+    at: Moment.epoch() + if @is_later { 1us } else { 0us },
+  }
+}
+
+// The rules for a batch, as a slow model that searches all of the log's lifts.
+pub fn model_commit(edit log: List<Lift>, batch: [Lift]) -> List<Outcome> {
+  var outcomes = List<Outcome>()
+  for sent in batch {
+    found = log.find_where(saved => (saved.crane, saved.number) == (sent.crane, sent.number))
+    if sent.number is not none and found is some(index) {
+      outcomes.push(if log[index] == sent { :repeat(index + 1) } else { :conflict(index + 1) })
+    } else {
+      log.push(sent)
+      outcomes.push(:saved(log.size))
+    }
+  }
+
+  outcomes
 }
 
 // Returns the lifts `first` to `last`.
