@@ -10,19 +10,21 @@ pub type WriterCount = Int where 1 <= it <= Size.largest()
 
 data Job { line_number: Int, lift: Lift }
 
-shared port Tally = Unconfirmed { add, total }
+shared port Tally = Counts { add_unconfirmed, add_repeat, totals }
 
-type Unconfirmed { count: Size = 0 }
+type Counts { unconfirmed: Size = 0, repeats: Size = 0 }
 
-fn Unconfirmed.add(edit self) { @count += 1 }
+fn Counts.add_unconfirmed(edit self) { @unconfirmed += 1 }
 
-fn Unconfirmed.total(self) -> Size { @count }
+fn Counts.add_repeat(edit self) { @repeats += 1 }
+
+fn Counts.totals(self) -> Counts { self }
 
 // Answers each line that isn't blank, and returns how many weren't confirmed.
 pub fn append_all(edit log: LiftLog, take input: io.Reader, writers: WriterCount) -> Size {
   claim never uses Console except [commit_and_report]
 
-  with Tally = Unconfirmed {}, group_commit.Commits = group_commit.new() {
+  with Tally = Counts {}, group_commit.Commits = group_commit.new() {
     input_error = group_commit.run(
       edit log,
       () => queue.Queue<Job>.new(writers).feed_workers(
@@ -31,8 +33,10 @@ pub fn append_all(edit log: LiftLog, take input: io.Reader, writers: WriterCount
         job => commit_and_report(job),
       ),
     )
+    totals = Tally.totals()
+    if totals.repeats > 0 { Log.line("liftlog: repeats: {totals.repeats}") }
     if input_error is some(error) { fail error }
-    Tally.total()
+    totals.unconfirmed
   }
 }
 
@@ -59,16 +63,25 @@ fn commit_and_report(job: Job) {
   claim group_commit.commit.calls.size == 1
   claim before group_commit.commit(lift) { lift == job.lift }
   claim before Console.print(line) {
-    last group_commit.commit returned :confirmed(position)
+    last group_commit.commit returned :done(:saved(position) | :repeat(position))
       and line == "{position},{job.lift.line()}"
   }
 
   // It's either printed or counted as unconfirmed, once.
-  claim Console.print.calls.size == if group_commit.commit returned :confirmed(_) { 1 } else { 0 }
-  claim Console.print.calls.size + Tally.add.calls.size == 1
+  claim Console.print.calls.size
+    == if group_commit.commit returned :done(:saved(_) | :repeat(_)) { 1 } else { 0 }
+  claim Console.print.calls.size + Tally.add_unconfirmed.calls.size == 1
+  claim Tally.add_repeat.calls.size
+    == if group_commit.commit returned :done(:repeat(_)) { 1 } else { 0 }
 
   match group_commit.commit(job.lift) {
-    :confirmed(position) => Console.print("{position},{job.lift.line()}")
+    :done(:saved(position)) => Console.print("{position},{job.lift.line()}")
+    :done(:repeat(position)) => {
+      Console.print("{position},{job.lift.line()}")
+      Tally.add_repeat()
+    }
+    :done(:conflict(position)) =>
+      report_unconfirmed(job.line_number, "not saved: conflicts with position {position}")
     :failed(error) => report_unconfirmed(job.line_number, "{error}")
     :stopped_waiting =>
       report_unconfirmed(job.line_number, "not confirmed, but may have been saved")
@@ -77,5 +90,5 @@ fn commit_and_report(job: Job) {
 
 fn report_unconfirmed(line_number: Int, reason: LogLine) {
   Log.line("liftlog: line {line_number}: {reason}")
-  Tally.add()
+  Tally.add_unconfirmed()
 }

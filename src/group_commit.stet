@@ -9,12 +9,12 @@ must only panic explicitly
 
 import tasks
 import server/mailbox
-import ./history { Position }
 import ./lift_log { CommitError, LiftLog }
 import ./lifts { Lift }
+import ./register { Outcome }
 
 pub type Answer =
-  | confirmed(Position)
+  | done(Outcome)  // The batch succeeded, and the lift at the outcome's position is synced.
   | failed(CommitError)
   | stopped_waiting  // The caller was canceled or ran out of time. The lift may still be saved.
 
@@ -63,21 +63,18 @@ fn serve(edit log: LiftLog) {
 
 // Commits the callers' lifts as one batch, and then answers each of them.
 fn serve_batch(edit log: LiftLog, calls: List<Call>) {
-  proved require calls.size > 0
-
   // There's one commit, of these callers' lifts in order.
   claim LiftLog.commit.calls.size == 1
   claim before LiftLog.commit(_, lifts) { lifts == calls.map(call => call.1) }
   claim never uses files except [LiftLog.commit]
 
-  // Each caller is answered once, and only after that commit. It hears its own lift's position, or
+  // Each caller is answered once, and only after that commit. It hears its own lift's outcome, or
   // else the commit's error.
   claim Commits.reply.calls.size == calls.size
   claim before Commits.reply(ticket, heard) {
     index = Commits.reply.calls.size
     calls.get(index) is some(call) and ticket == call.0 and match heard {
-      :confirmed(position) =>
-        LiftLog.commit returned _ and position == old log.end.lift_count + index + 1
+      :done(outcome) => last LiftLog.commit returned outcomes and outcomes.get(index) == outcome
       :failed(error) => any LiftLog.commit failed cause { cause == error }
       :stopped_waiting => false
     }
@@ -118,23 +115,23 @@ fn next_batch() -> List<Call>? {
 
 // Commits the batch, and returns each caller's answer.
 fn answer(edit log: LiftLog, batch: List<Lift>) -> List<Answer> {
-  proved require batch.size > 0
-
   // The lifts are committed together, and in order.
   claim LiftLog.commit.calls.size == 1
   claim before LiftLog.commit(_, lifts) { lifts == batch }
 
-  // Either everyone is confirmed, each at the next position, or nobody is.
+  // Either everyone hears their own lift's outcome, or everyone hears a failure.
   claim result.size == batch.size
   claim every index, heard in result {
     if LiftLog.commit returned _ {
-      heard is :confirmed(position) and position == old log.end.lift_count + index + 1
+      heard is :done(outcome)
+        and last LiftLog.commit returned outcomes
+        and outcomes.get(index) == outcome
     } else {
       heard is :failed(_)
     }
   }
 
-  first = log.commit(batch) catch error { return List.filled(batch.size, Answer.failed(error)) }
+  outcomes = log.commit(batch) catch error { return List.filled(batch.size, Answer.failed(error)) }
 
-  List.filled_by(batch.size, index => Answer.confirmed(first + index))
+  outcomes.map(outcome => Answer.done(outcome))
 }

@@ -20,7 +20,8 @@ fn write_together(edit log: LiftLog, writers: Size, lifts_each: Size) -> List<(L
 fn expect_answers_match(answers: [(Lift, Answer)], saved: [Lift]) {
   for (own, heard) in answers {
     match heard {
-      :confirmed(position) => expect saved.get(position - 1) == own
+      :done(:saved(position)) => expect saved.get(position - 1) == own
+      :done(:repeat(_) | :conflict(_)) => panic("these lifts have no numbers")
       :failed(:not_saved(_) | :moved | :blocked) => expect not saved.has(own)
       :failed(:in_doubt(_)) | :stopped_waiting => {}
     }
@@ -33,7 +34,7 @@ test "writers that wait at the same time share a sync" {
   var log = new_log()
   syncs_before = Disk.sync_yielding.calls.size
   answers = write_together(edit log, writers: 50, lifts_each: 4)
-  expect answers.all(((_, heard)) => heard is :confirmed(_))
+  expect answers.all(((_, heard)) => heard is :done(:saved(_)))
   expect Disk.sync_yielding.calls.size - syncs_before == 4
   expect_answers_match(answers, confirmed_lifts())
 }
@@ -42,7 +43,7 @@ test "a lone writer isn't kept waiting for a batch to fill" {
   sim.set_max_delay(0ms)
   var log = new_log()
   began = Clock.monotonic()
-  expect run(edit log, () => commit(lift(1))) == :confirmed(1)
+  expect run(edit log, () => commit(lift(1))) == :done(:saved(1))
   expect Clock.monotonic() - began == 0ms
 }
 
@@ -57,7 +58,7 @@ test "a failed sync fails everyone in its batch, and everyone after them until r
   log.close()
   var recovered = LiftLog.open("site")
   with Commits = new() {
-    expect run(edit recovered, () => commit(lift(1))) == :confirmed(1)
+    expect run(edit recovered, () => commit(lift(1))) == :done(:saved(1))
   }
 }
 
@@ -83,7 +84,7 @@ test "a writer that stops waiting doesn't block the log" {
 test "in any order of tasks, everyone is confirmed at a position of their own" {
   var log = new_log()
   answers = simulate(only: [], () => write_together(edit log, writers: 4, lifts_each: 3))
-  expect answers.all(((_, heard)) => heard is :confirmed(_))
+  expect answers.all(((_, heard)) => heard is :done(:saved(_)))
   expect confirmed_lifts().size == 12
   expect_answers_match(answers, confirmed_lifts())
 }

@@ -1,4 +1,5 @@
 // Sample lifts and logs, for the other tests.
+import ./history { Position }
 import ./layout { Boundary }
 import ./lift_log { LiftLog }
 import ./lifts { Lift }
@@ -44,6 +45,11 @@ pub fn model_commit(edit log: List<Lift>, batch: [Lift]) -> List<Outcome> {
 // Returns the lifts `first` to `last`.
 pub fn lift_range(first: Size, last: Size) -> List<Lift> {
   List.filled_by(last - first + 1, index => lift(first + index))
+}
+
+// The outcomes of a batch whose lifts were all saved, at the positions `first` to `last`.
+pub fn saved_at(first: Position, last: Position) -> List<Outcome> {
+  List.filled_by(last - first + 1, index => Outcome.saved(first + index))
 }
 
 // A log file in which lift n is at position n. `boundaries[n]` is the end of its nth batch.

@@ -10,6 +10,7 @@ import ./history { Position }
 import ./layout { Boundary, Slot }
 import ./lifts { Lift }
 import ./recovery { InUse }
+import ./register { Outcome, Register }
 import ./writer_sign
 
 // Why a batch wasn't confirmed.
@@ -36,9 +37,13 @@ pub type LiftLog {
   file: io.File,
   spare: Slot = :first,  // where the next mark goes
   pub readonly end: Boundary,
+  pub readonly known: Register,
   pub readonly is_blocked: Bool = false,
   pub readonly recovery: recovery.Report,
 }
+  // A failed batch's lifts stay in the register, which a blocked log never asks again.
+  claim @is_blocked or @known.lift_count == @end.lift_count
+
   // Nothing unblocks a log. It has to be opened again.
   claim every method {
     if old @is_blocked { @is_blocked }
@@ -73,9 +78,11 @@ pub fn LiftLog.open(folder: Path) -> LiftLog {
   claim never uses files except [io.lock, recovery.recover, writer_sign.put_up]
 
   lock = io.lock("{folder}/", wait: 0s) catch io.Error { reason: :busy, .. } { fail InUse {} }
-  recovery.Recovered { file, end, report } = recovery.recover(file_in(folder), (_, _) => {})
+  var known = Register.new()
+  recovery.Recovered { file, end, report } =
+    recovery.recover(file_in(folder), (_, lift) => known.add(lift))
   writer_sign.put_up(file)
-  LiftLog { lock, path: file_in(folder), file, end, recovery: report }
+  LiftLog { lock, path: file_in(folder), file, end, known, recovery: report }
 }
 
 // Whether the latest look at this name found the file that's held open, and no link to it.
@@ -86,17 +93,40 @@ spec fn was_seen_at(path: Path) -> Bool {
     and (named.device, named.inode) == (held.device, held.inode)
 }
 
-// Saves the lifts with one sync, and returns the position of the first. The others follow it.
-pub fn LiftLog.commit(edit self, lifts: List<Lift>) -> Position fails CommitError {
-  // Recovery knows a later batch by its higher count, which an empty one wouldn't give it.
-  proved require lifts.size > 0
+spec fn has_new_lifts() -> Bool {
+  last Register.admit_batch returned plan and plan.new_lifts.size > 0
+}
 
-  // It only succeeds once the batch has been written at the log's end, and then synced.
-  claim if succeeds { io.File.sync returned _ and io.File.sync never failed }
+// Saves the lifts that are new with one sync, and returns what became of each of `lifts`.
+pub fn LiftLog.commit(edit self, lifts: List<Lift>) -> List<Outcome> fails CommitError {
+  // The register decides, once, which of these lifts are new. They're all that the log gains.
+  claim Register.admit_batch.calls.size <= 1
+  claim before Register.admit_batch(_, sent) { sent == lifts }
+  claim if succeeds {
+    last Register.admit_batch returned plan
+      and result == plan.outcomes
+      and @known.lifts == old @known.lifts + plan.new_lifts
+  }
+
+  claim if succeeds {
+    result.size == lifts.size and every index, outcome in result {
+      register.is_true_of(outcome, lifts[index], @known.lifts)
+    }
+  }
+
+  // Recovery knows a later batch by its higher count, which an empty one wouldn't give it.
+  claim before io.File.write_at(_, _, _) { has_new_lifts() }
+
+  // It only succeeds once the new lifts have been written at the log's end, and then synced.
+  claim if succeeds {
+    (not has_new_lifts() or io.File.sync returned _) and io.File.sync never failed
+  }
+
   claim before io.File.sync(_) {
     last io.File.write_at(_, at, data) returned _
       and at == old @end.offset
-      and data == layout.encode_batch(old @end.lift_count, lifts)
+      and last Register.admit_batch returned plan
+      and data == layout.encode_batch(old @end.lift_count, plan.new_lifts)
   }
 
   // The file really ends there, so the batch leaves no hole and covers nobody's bytes.
@@ -119,18 +149,26 @@ pub fn LiftLog.commit(edit self, lifts: List<Lift>) -> Position fails CommitErro
   // ends, and goes in the slot that the last mark didn't. No commit succeeds without it.
   claim io.File.write_at.calls.size <= 2
   claim before io.File.write_at(_, at, data) {
-    if io.File.write_at called {
-      io.File.sync returned _
-        and at == old @spare.offset
-        and layout.decode_mark(data) is some(mark)
-        and mark.offset == old @end.offset + layout.encode_batch(old @end.lift_count, lifts).size
-        and mark.lift_count == old @end.lift_count + lifts.size
-    } else {
-      at == old @end.offset and data == layout.encode_batch(old @end.lift_count, lifts)
-    }
+    last Register.admit_batch returned plan
+      and if io.File.write_at called {
+        io.File.sync returned _
+          and at == old @spare.offset
+          and layout.decode_mark(data) is some(mark)
+          and mark.offset
+            == old @end.offset + layout.encode_batch(old @end.lift_count, plan.new_lifts).size
+          and mark.lift_count == old @end.lift_count + plan.new_lifts.size
+      } else {
+        at == old @end.offset and data == layout.encode_batch(old @end.lift_count, plan.new_lifts)
+      }
   }
 
-  claim if succeeds { io.File.write_at.calls.size == 2 and @spare != old @spare }
+  claim if succeeds {
+    if has_new_lifts() {
+      io.File.write_at.calls.size == 2 and @spare != old @spare
+    } else {
+      @end == old @end and @spare == old @spare
+    }
+  }
 
   // Earlier batches are never overwritten or cut off, and a mark is only written after the sync.
   claim before io.File.write_at(_, at, data) {
@@ -155,13 +193,16 @@ pub fn LiftLog.commit(edit self, lifts: List<Lift>) -> Position fails CommitErro
   claim before Disk.truncate_and_reopen(_, _) { not io.File.sync returned _ }
   claim (fails :blocked) == old @is_blocked
 
-  // The lifts get the next positions, and a batch that fails gets none.
+  // The new lifts get the next positions, and a batch that fails gets none.
   claim if succeeds {
-    result == old @end.lift_count + 1 and @end.lift_count == old @end.lift_count + lifts.size
+    register.saved_positions(result) == range_list(old @end.lift_count + 1, @end.lift_count + 1)
   }
 
-  claim if succeeds {
-    @end.offset == old @end.offset + layout.encode_batch(old @end.lift_count, lifts).size
+  claim if succeeds and has_new_lifts() {
+    last Register.admit_batch returned plan
+      and @end.lift_count == old @end.lift_count + plan.new_lifts.size
+      and @end.offset
+        == old @end.offset + layout.encode_batch(old @end.lift_count, plan.new_lifts).size
   }
 
   claim if fails { @end == old @end }
@@ -182,8 +223,7 @@ pub fn LiftLog.commit(edit self, lifts: List<Lift>) -> Position fails CommitErro
   if @is_blocked { fail CommitError.blocked }
   @is_blocked = true  // It stays so unless every step succeeds.
 
-  batch = layout.encode_batch(@end.lift_count, lifts)
-  end = @end.after(batch.size, lifts.size) else panic("no disk holds 2^56 bytes or lifts")
+  register.Plan { new_lifts, outcomes } = @known.admit_batch(lifts)
 
   // Locks don't stop another program from moving the file, and nobody would look for it there.
   is_in_place = @is_in_place() catch cause { fail CommitError.not_saved(cause) }
@@ -192,6 +232,15 @@ pub fn LiftLog.commit(edit self, lifts: List<Lift>) -> Position fails CommitErro
   // Nor do they stop it from cutting the file, and nobody could read past the hole.
   file_size = @file.size() catch cause { fail CommitError.not_saved(cause) }
   if file_size != @end.offset { fail CommitError.not_saved(@file.error(:changed)) }
+
+  // Every lift that the log already has was synced by its own commit, or else by recovery.
+  if new_lifts.is_empty() {
+    @is_blocked = false
+    return outcomes
+  }
+
+  batch = layout.encode_batch(@end.lift_count, new_lifts)
+  end = @end.after(batch.size, new_lifts.size) else panic("no disk holds 2^56 bytes or lifts")
 
   {
     @file.write_at(@end.offset, batch)
@@ -207,9 +256,8 @@ pub fn LiftLog.commit(edit self, lifts: List<Lift>) -> Position fails CommitErro
     fail CommitError.in_doubt(cause)
   }
 
-  first = @end.lift_count + 1
   (@end, @spare, @is_blocked) = (end, @spare.other(), false)
-  first
+  outcomes
 }
 
 // Returns whether the log's name still stands for the open file. A link to it doesn't count, since

@@ -1,24 +1,26 @@
 import file_details
 import system { FakeDisk }
-import ./helpers { confirmed_lifts, lift, lift_range, new_log, recovered_lifts, sample_log }
+import ./helpers {
+  confirmed_lifts, lift, lift_range, new_log, recovered_lifts, sample_log, saved_at,
+}
 
 with Fs, Disk, FileInfo, FileControl = FakeDisk.new()
 
 test "positions count up from 1, across batches and restarts" {
   var log = new_log()
-  expect log.commit(lift_range(1, 2)) == 1
-  expect log.commit(lift_range(3, 5)) == 3
+  expect log.commit(lift_range(1, 2)) == saved_at(1, 2)
+  expect log.commit(lift_range(3, 5)) == saved_at(3, 5)
   log.close()
 
   var reopened = new_log()
-  expect reopened.commit([lift(6)]) == 6
+  expect reopened.commit([lift(6)]) == [:saved(6)]
   expect confirmed_lifts() == lift_range(1, 6)
 }
 
 test "a new mark never overwrites the one before it, in case it's torn" {
   var log = new_log()
   for number in 1..=3 {
-    expect log.commit([lift(number)]) == number
+    expect log.commit([lift(number)]) == [:saved(number)]
     file = io.read(file_in("site"))
     marks = Slot.all.filter_map(
       slot => layout.decode_mark(file[slot.offset..slot.offset + layout.mark_size])
@@ -39,7 +41,7 @@ test "a hard link to an open log doesn't let in a second writer" {
   io.make_folders("snapshot")
   file_details.make_hard_link(file_in("site"), file_in("snapshot"))
   expect LiftLog.open("snapshot") fails InUse {}
-  expect log.commit([lift(1)]) == 1
+  expect log.commit([lift(1)]) == [:saved(1)]
 }
 
 // A way for the file in the folder "site" to turn up in the folder "other".
@@ -59,22 +61,22 @@ test "by whatever name a second writer comes, no confirmed lift is written over"
   // If its batch has no mark, the first writer's recovery puts a copy in the file's place.
   io.make_folders("site")
   io.save(file_in("site"), sample_log([1], marked: each(0, 1)).bytes)
-  var log = LiftLog.open("site"), confirmed: List<(Int, Lift)> = [(1, lift(1))]
+  var log = LiftLog.open("site"), confirmed: List<(Outcome, Lift)> = [(:saved(1), lift(1))]
   alias = each(Alias.all)
   alias.make()
 
   {
     var second = LiftLog.open("other")
-    confirmed.push((second.commit([lift(2)]), lift(2)))
+    confirmed.push((second.commit([lift(2)])[0], lift(2)))
   } catch _ {}
 
   // A writer stops while its file is away, so it's brought back for this batch.
   if alias is :moved_file { io.rename(file_in("other"), file_in("site")) }
-  confirmed.push((log.commit([lift(3)]), lift(3)))
+  confirmed.push((log.commit([lift(3)])[0], lift(3)))
   if alias is :moved_file { alias.make() }
 
-  var saved = List<(Int, Lift)>()
-  _ = read("other", (position, found) => saved.push((position, found)))
+  var saved = List<(Outcome, Lift)>()
+  _ = read("other", (position, found) => saved.push((:saved(position), found)))
   expect saved == confirmed
 }
 
@@ -91,7 +93,7 @@ test "a log can be written through a link to its folder, but not to its file" {
 
 test "a failed sync fails its batch, and blocks the log until recovery" {
   var log = new_log()
-  expect log.commit([lift(1)]) == 1
+  expect log.commit([lift(1)]) == [:saved(1)]
   Disk.failing_syncs = 1
   Disk.false_sync_failures = each(0, 1)
   expect log.commit(lift_range(10, 700)) fails :not_saved(_)
@@ -103,14 +105,14 @@ test "a failed sync fails its batch, and blocks the log until recovery" {
   expect Disk.changes_tried == changes
 
   var recovered = LiftLog.open("site")
-  expect recovered.commit([lift(2)]) == 2
+  expect recovered.commit([lift(2)]) == [:saved(2)]
   Disk.restart(each(0..4))
   expect recovered_lifts() == lift_range(1, 2)
 }
 
 test "a full disk fails the batch, and loses nothing else" {
   var log = new_log()
-  expect log.commit([lift(1)]) == 1
+  expect log.commit([lift(1)]) == [:saved(1)]
   Fs.free_bytes = 30
   expect log.commit(lift_range(2, 9)) fails :not_saved(io.Error { reason: :full, .. })
   expect log.commit([lift(2)]) fails :blocked
@@ -120,9 +122,9 @@ test "a full disk fails the batch, and loses nothing else" {
 
 test "a lift isn't confirmed once an older backup has been copied over the open log" {
   var log = new_log()
-  expect log.commit([lift(1)]) == 1
+  expect log.commit([lift(1)]) == [:saved(1)]
   backup = io.read(file_in("site"))
-  expect log.commit([lift(2)]) == 2
+  expect log.commit([lift(2)]) == [:saved(2)]
 
   file = io.open_to_write(file_in("site"))
   file.resize(0)
@@ -135,18 +137,18 @@ test "a lift isn't confirmed once an older backup has been copied over the open 
 
 test "whatever size the open log is given, a lift is readable or else the file is left alone" {
   var log = new_log()
-  expect log.commit([lift(1)]) == 1
+  expect log.commit([lift(1)]) == [:saved(1)]
   whole_size = log.end.offset
   size = each(0, layout.mark_size, layout.start.offset, whole_size - 1, whole_size, whole_size + 1)
   io.open_to_write(file_in("site")).resize(size)
   resized = io.read(file_in("site"))
 
-  position = log.commit([lift(2)]) catch _ {
+  outcomes = log.commit([lift(2)]) catch _ {
     expect size != whole_size and io.read(file_in("site")) == resized
     return
   }
 
-  expect position == 2 and confirmed_lifts() == lift_range(1, 2)
+  expect outcomes == [:saved(2)] and confirmed_lifts() == lift_range(1, 2)
 }
 
 // What another program may do to the log's names. One that can't be done is skipped.
@@ -206,7 +208,7 @@ test "whatever is done to its names, a log confirms a lift just while it's in it
       expect log.is_blocked and Disk.write_at.calls.size == writes
     } else {
       confirmed += 1
-      expect log.commit([lift(confirmed)]) == confirmed
+      expect log.commit([lift(confirmed)]) == [:saved(confirmed)]
       expect confirmed_lifts() == lift_range(1, confirmed)
     }
   }
@@ -220,7 +222,7 @@ test "a log that's moved away and back is only blocked if a batch came meanwhile
   )
   away.apply()
   back.apply()
-  expect log.commit([lift(1)]) == 1
+  expect log.commit([lift(1)]) == [:saved(1)]
 
   away.apply()
   expect log.commit([lift(2)]) fails :moved
@@ -270,7 +272,7 @@ test "a batch whose mark can't be written is in doubt" {
 
 test "damage to the last confirmed batch is found after a kill, or a close and a power cut" {
   var log = new_log()
-  expect log.commit([lift(1)]) == 1
+  expect log.commit([lift(1)]) == [:saved(1)]
   if each(true, false) {
     Disk.kill_process()
   } else {
@@ -291,7 +293,7 @@ fn add_torn_tail() { io.open_to_write(file_in("site")).add([7, 7, 7]) }
 
 test "a writer that comes or goes during a read doesn't change what it reports" {
   var writer: LiftLog? = new_log()
-  if edit writer is some(log) { expect log.commit([lift(1)]) == 1 }
+  if edit writer is some(log) { expect log.commit([lift(1)]) == [:saved(1)] }
   add_torn_tail()
   expect read("site", (_, _) => writer = none) == :work_in_progress
   expect read("site", (_, _) => writer = new_log()) == :maybe_lifts(3)
@@ -314,7 +316,7 @@ test "where the sign doesn't work, a writer carries on and a reader can't tell" 
   }
 
   var log = new_log()
-  expect log.commit([lift(1)]) == 1
+  expect log.commit([lift(1)]) == [:saved(1)]
   add_torn_tail()
   expect remainder() == :maybe_lifts(3)
   log.close()
@@ -358,12 +360,12 @@ fn play(run: Run, edit heard: Heard) {
   for size in run.batch_sizes {
     batch = lift_range(heard.sent + 1, heard.sent + size.lifts)
     heard.sent += size.lifts
-    first = log.commit(batch) catch error {
+    outcomes = log.commit(batch) catch error {
       if error is :in_doubt(_) { heard.in_doubt = batch }
       continue
     }
 
-    expect first == heard.confirmed.size + 1
+    expect outcomes == saved_at(heard.confirmed.size + 1, heard.confirmed.size + batch.size)
     heard.confirmed.extend(batch)
   }
 }

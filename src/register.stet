@@ -38,6 +38,12 @@ pub spec fn is_true_of(outcome: Outcome, lift: Lift, log: [Lift]) -> Bool {
   }
 }
 
+pub spec fn saved_positions(outcomes: [Outcome]) -> [Int] {
+  last = outcomes.last() else return []
+  earlier = saved_positions(outcomes[..outcomes.size - 1])
+  if last is :saved(position) { earlier + [position] } else { earlier }
+}
+
 pub type Register {
   by_crane: Map<CraneName, Map<u64, Entry>> = Map(),
   pub readonly lift_count: Size = 0,
@@ -108,12 +114,7 @@ pub fn Register.admit_batch(edit self, sent: List<Lift>) -> Plan {
   claim every index, outcome in result.outcomes { is_true_of(outcome, sent[index], @lifts) }
 
   // The lifts that are saved get the next positions, in order, and nothing else is added.
-  claim result.new_lifts.size == result.outcomes.count(outcome => outcome is :saved(_))
-  claim every index, outcome in result.outcomes {
-    if outcome is :saved(position) {
-      position == old @lift_count + result.outcomes[..index].count(other => other is :saved(_)) + 1
-    }
-  }
+  claim saved_positions(result.outcomes) == range_list(old @lift_count + 1, @lift_count + 1)
 
   // The harm: it never adds a second lift with the same crane and number.
   claim every position in old @lift_count + 1..=@lift_count { is_first_at(@lifts, position) }
