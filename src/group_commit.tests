@@ -1,7 +1,7 @@
 import io
 import sim
 import system { FakeDisk }
-import ./helpers { confirmed_lifts, lift, new_log, recovered_lifts }
+import ./helpers { confirmed_lifts, lift, new_log, numbered_lift, recovered_lifts }
 
 with Fs, Disk, FileInfo, FileControl = FakeDisk.new(), Commits = new()
 
@@ -103,4 +103,60 @@ test "a power cut at any moment loses no confirmed lift" {
   answers = write_together(edit log, writers: 3, lifts_each: 3)
   Disk.restart(each(0..8))
   expect_answers_match(answers, recovered_lifts())
+}
+
+// Has four writers send the numbers 1 to 3, two with one load and two with another.
+fn send_copies(edit log: LiftLog) -> List<(Lift, Answer)> {
+  by_writer = run(edit log, () => tasks.map_index(4, writer => {
+    List.filled_by(3, turn => {
+      own = Lift { ..numbered_lift(turn + 1), load_kg: u64(writer % 2) }
+      (own, commit(own))
+    })
+  }))
+
+  by_writer.flat_map(answers => copy answers)
+}
+
+fn expect_one_copy(answers: [(Lift, Answer)], saved: [Lift]) {
+  for (own, heard) in answers {
+    match heard {
+      :done(:saved(position) | :repeat(position)) => expect saved.get(position - 1) == own
+      :done(:conflict(position)) => expect saved.get(position - 1) is some(other)
+        and other.number == own.number
+        and other != own
+      :failed(_) | :stopped_waiting => {}
+    }
+  }
+
+  for found in saved {
+    expect saved.count(other => other.number == found.number) == 1
+  }
+}
+
+test "in any order of tasks, one copy is saved and the others are its repeats or conflicts" {
+  var log = new_log()
+  answers = simulate(only: [], () => send_copies(edit log))
+  expect answers.count(((_, heard)) => heard is :done(:saved(_))) == 3
+  expect answers.count(((_, heard)) => heard is :done(:repeat(_))) == 3
+  expect answers.count(((_, heard)) => heard is :done(:conflict(_))) == 6
+  expect_one_copy(answers, confirmed_lifts())
+}
+
+test "if the first copy's sync fails, every copy hears a failure" {
+  var log = new_log()
+  Disk.failing_syncs = 1
+  for (own, heard) in send_copies(edit log) {
+    expect if own.number == 1 {
+      heard is :failed(:not_saved(_))
+    } else {
+      heard == :failed(:blocked)
+    }
+  }
+}
+
+test "whatever the disk does, each copy's answer still holds after a power cut" {
+  var log = new_log()
+  answers = simulate(() => send_copies(edit log))
+  Disk.restart(Sim.below(9))
+  expect_one_copy(answers, recovered_lifts())
 }

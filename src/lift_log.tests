@@ -1,7 +1,8 @@
 import file_details
 import system { FakeDisk }
 import ./helpers {
-  confirmed_lifts, lift, lift_range, new_log, recovered_lifts, sample_log, saved_at,
+  Sent, confirmed_lifts, lift, lift_range, model_commit, new_log, numbered_lift, recovered_lifts,
+  sample_log, saved_at,
 }
 
 with Fs, Disk, FileInfo, FileControl = FakeDisk.new()
@@ -370,9 +371,8 @@ fn play(run: Run, edit heard: Heard) {
   }
 }
 
-test "through any series of faults, the log has just what callers were told" (runs: List<Run>) {
+fn with_faults(runs: [Run], play_run: fn(Run) fails io.Error | history.Damage | InUse) {
   Disk.garbles_torn_writes = true
-  var heard = Heard {}
   for run in runs {
     match run.fault {
       :no_fault => {}
@@ -381,7 +381,7 @@ test "through any series of faults, the log has just what callers were told" (ru
       :power_cut => Disk.power_loss_after = run.changes_before
     }
 
-    play(run, edit heard) catch io.Error(_) { expect run.fault is not :no_fault }
+    play_run(run) catch io.Error(_) { expect run.fault is not :no_fault }
     Fs.failing_changes = []
     if run.fault is :power_cut { Disk.restart(run.changes_before) }
     match run.ending {
@@ -393,7 +393,83 @@ test "through any series of faults, the log has just what callers were told" (ru
       :power_cut(seed) => Disk.restart(seed)
     }
   }
+}
 
+test "through any series of faults, the log has just what callers were told" (runs: List<Run>) {
+  var heard = Heard {}
+  with_faults(runs, run => play(run, edit heard))
   new_log().close()
   heard.check_recovered()
+}
+
+// Sends `lifts` from the beginning, as a console does after a crash, and adds to `confirmed`.
+fn send_again(run: Run, lifts: [Lift], edit confirmed: List<(Position, Lift)>) {
+  var log = new_log(), model = confirmed_lifts(), sent = 0
+  for size in run.batch_sizes {
+    batch = copy lifts[sent..].first_items(size.lifts)
+    sent += batch.size
+    outcomes = log.commit(batch) catch _ { continue }
+    expect outcomes == model_commit(edit model, batch)
+    for index, outcome in outcomes {
+      if outcome is :saved(position) | :repeat(position) {
+        confirmed.push((position, batch[index]))
+      }
+    }
+  }
+}
+
+test "through any series of faults, a numbered lift is saved once and keeps its position" (
+  runs: List<Run>,
+  sent: List<Sent>,
+) {
+  lifts = sent.map(choice => choice.lift())
+  var confirmed = List<(Position, Lift)>()
+  with_faults(runs, run => send_again(run, lifts, edit confirmed))
+
+  new_log().close()
+  saved = confirmed_lifts()
+  for (position, own) in confirmed { expect saved.get(position - 1) == own }
+  numbered = saved.filter(found => found.number is not none)
+  expect Set.of(numbered.map(found => (found.crane, found.number))).size == numbered.size
+}
+
+test "a batch with nothing new changes nothing, and doesn't block the log" {
+  var log = new_log()
+  expect log.commit([numbered_lift(1)]) == [:saved(1)]
+  changes = Disk.changes_tried
+  expect log.commit([numbered_lift(1), Lift { ..numbered_lift(1), load_kg: 9 }])
+    == [:repeat(1), :conflict(1)]
+  expect Disk.changes_tried == changes
+  expect log.commit([numbered_lift(2)]) == [:saved(2)]
+}
+
+test "a log that's moved, cut or blocked refuses a repeat" {
+  var log = new_log()
+  expect log.commit([numbered_lift(1)]) == [:saved(1)]
+  if each(true, false) {
+    Meddling.move_file.apply()
+    expect log.commit([numbered_lift(1)]) fails :moved
+    Meddling.move_file_back.apply()
+  } else {
+    io.open_to_write(file_in("site")).resize(layout.start.offset)
+    expect log.commit([numbered_lift(1)]) fails :not_saved(io.Error { reason: :changed, .. })
+  }
+
+  expect log.commit([numbered_lift(1)]) fails :blocked
+}
+
+test "a lift whose sync failed is new if it was cut off, and known if recovery kept it" {
+  var log = new_log()
+  is_kept = each(false, true)
+  Disk.failing_syncs = 1
+  if is_kept { Disk.truncate_and_reopen.answer_next(:failed(:other)) }
+  expect log.commit([numbered_lift(1)]) fails CommitError(error)
+    and (error is :in_doubt(_)) == is_kept
+  expect log.commit([numbered_lift(1)]) fails :blocked
+  log.close()
+
+  var recovered = LiftLog.open("site")
+  expect recovered.commit([numbered_lift(1)]) == [if is_kept { :repeat(1) } else { :saved(1) }]
+  Disk.restart(0)
+  expect recovered_lifts() == [numbered_lift(1)]
 }

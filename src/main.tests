@@ -4,7 +4,7 @@ import server/scenarios {
   run_command, start_command,
 }
 import server/scenarios { write_file }
-import ./helpers { lift_range, sample_log, with_byte_changed }
+import ./helpers { lift_range, numbered_lift, sample_log, with_byte_changed }
 
 with scenarios
 
@@ -450,5 +450,19 @@ test "a numbered lift is saved once, however it's spelled and whenever it's sent
     send_odd_numbers()
     expect run_command("read site") == CommandResult { stdout }
     expect run_command("recover site") == CommandResult { stdout: "lifts in the log: 13\n" }
+  })
+}
+
+test "whatever fails during an append, sending everything again saves each numbered lift once" {
+  input = [1, 1, 2, 3, 2, 4].map(number => "{numbered_lift(number).line()}\n").join("")
+  with_tool(() => {
+    first = simulate(() => run_command("append site -w 2", input))
+    second = run_command("append site -w 3", input)
+    expect second.exit_code == 0 and second.stdout.lines().size == 6
+
+    power_loss()
+    saved = run_command("read site").stdout.lines()
+    expect saved.size == 4 and Set.of(saved) == Set.of(second.stdout.lines())
+    for confirmed in first.stdout.lines() { expect saved.has(confirmed) }
   })
 }
