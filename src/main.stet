@@ -3,6 +3,7 @@ import cli
 import io
 import ./consoles { WriterCount }
 import ./file_spec { is_whole }
+import ./gaps
 import ./group_commit
 import ./history { Damage }
 import ./layout { Boundary }
@@ -24,6 +25,7 @@ claim never uses LiftLog.commit except [group_commit.serve_batch]
 type Command =
   | append(folder: cli.File, AppendOptions)  // save each CRANE,[#NUMBER,]KILOGRAMS,TIME line
   | read(folder: cli.File)                   // print the confirmed lifts
+  | gaps(folder: cli.File)                   // print the numbers that each crane is missing
   | recover(folder: cli.File)                // check the log, and drop an unfinished tail
 
 data AppendOptions {
@@ -89,7 +91,43 @@ fn print_lifts(folder: Path) -> u8 {
     result == if lift_log.read returned :maybe_lifts(_) { 4 } else { 0 }
   }
 
-  match lift_log.read(folder, (position, lift) => Console.print("{position},{lift.line()}")) {
+  report_remainder(
+    lift_log.read(folder, (position, lift) => Console.print("{position},{lift.line()}"))
+  )
+}
+
+fn print_gaps(folder: Path) -> u8 {
+  // On damage it prints nothing, since it would call saved lifts missing.
+  claim before Console.print(_) { lift_log.read returned _ }
+  claim never uses files except [files.read]
+
+  // The harm: with no sign of a writer, it never exits with 0 while a whole batch, which may have
+  // been confirmed, has a lift that wasn't counted.
+  claim every contents: List<u8> {
+    every end: Boundary {
+      if succeeds
+          and result == 0
+          and io.holds(lift_log.file_in(folder).display(), contents)
+          and is_whole(contents, layout.start, end) {
+        history.pass_on.calls.size >= end.lift_count or Disk.is_locked returned :locked
+      }
+    }
+  }
+
+  // It exits with 4 just when lifts may be missing, and otherwise with 0.
+  claim if succeeds {
+    result == if lift_log.read returned :maybe_lifts(_) { 4 } else { 0 }
+  }
+
+  var survey = gaps.Survey.new()
+  remainder = lift_log.read(folder, (_, lift) => survey.add(lift))
+  for line in survey.lines() { Console.print(line) }
+  report_remainder(remainder)
+}
+
+// Warns if lifts may be missing, and returns the exit code.
+fn report_remainder(remainder: lift_log.Remainder) -> u8 {
+  match remainder {
     :nothing | :work_in_progress => 0
     :maybe_lifts(bytes) => io.report(
       exit_may_be_short,
@@ -102,6 +140,7 @@ fn run(command: Command) -> u8 {
   match command {
     :append(folder, options) => append(folder.path(), options.writers)
     :read(folder) => print_lifts(folder.path())
+    :gaps(folder) => print_gaps(folder.path())
     :recover(folder) => recover(folder.path())
   }
 }

@@ -17,6 +17,10 @@ fn lines(first: Size, last: Size) -> Text {
   lift_range(first, last).map(lift => "{lift.line()}\n").join("")
 }
 
+fn lines_with_numbers(numbers: [Size]) -> Text {
+  numbers.map(number => "{numbered_lift(number).line()}\n").join("")
+}
+
 // The output for lifts `first` to `last`, when lift n is at position n.
 fn numbered(first: Size, last: Size) -> Text {
   lift_range(first, last).map(lift => "{lift.load_kg},{lift.line()}\n").join("")
@@ -449,12 +453,19 @@ test "a numbered lift is saved once, however it's spelled and whenever it's sent
     send_conflicts()
     send_odd_numbers()
     expect run_command("read site") == CommandResult { stdout }
+    expect run_command("gaps site") == CommandResult {
+      stdout: "Crawler,1,4,2-3\n"
+        + "Tower 1,1,9,3-5 8\n"
+        + "Tower 10,0,18446744073709551615,1-18446744073709551614\n"
+        + "tower 1,9,9,\n",
+    }
+
     expect run_command("recover site") == CommandResult { stdout: "lifts in the log: 13\n" }
   })
 }
 
 test "whatever fails during an append, sending everything again saves each numbered lift once" {
-  input = [1, 1, 2, 3, 2, 4].map(number => "{numbered_lift(number).line()}\n").join("")
+  input = lines_with_numbers([1, 1, 2, 3, 2, 4])
   with_tool(() => {
     first = simulate(() => run_command("append site -w 2", input))
     second = run_command("append site -w 3", input)
@@ -464,5 +475,36 @@ test "whatever fails during an append, sending everything again saves each numbe
     saved = run_command("read site").stdout.lines()
     expect saved.size == 4 and Set.of(saved) == Set.of(second.stdout.lines())
     for confirmed in first.stdout.lines() { expect saved.has(confirmed) }
+  })
+}
+
+test "gaps covers what read shows, with read's warnings and exit codes, but is silent on damage" {
+  with_tool(() => {
+    expect run_command("gaps site") == run_command("read site")
+    expect run_command("append site", input: lines_with_numbers([3, 9])).exit_code == 0
+    some(earlier) = read_file_bytes(log_path) else panic("append makes the log")
+    expect run_command("append site", input: lines_with_numbers([6])).exit_code == 0
+    some(whole) = read_file_bytes(log_path) else panic("append keeps the log")
+
+    (bytes, exit_code, stdout) = each(
+      (copy whole, 0, "T0,3,9,4-5 7-8\n"),
+      (earlier + whole[earlier.size..], 4, "T0,3,9,4-8\n"),
+      (with_byte_changed(whole, whole.size - 1), 3, ""),
+      (copy "1,Tower 1,#1,2500,2027-01-06T08:30:00.000Z\n".bytes, 3, ""),
+    )
+    write_file(log_path, bytes)
+    stderr = run_command("read site").stderr
+    expect run_command("gaps site") == CommandResult { exit_code, stdout, stderr }
+    expect stderr.contains("damaged") == (exit_code == 3) and read_file_bytes(log_path) == bytes
+  })
+}
+
+test "gaps runs beside a writer, and takes bytes past the mark for its work in progress" {
+  with_tool(() => {
+    writer = start_command("append site")
+    writer.type_text(lines_with_numbers([3]))
+    expect becomes_true(1s, () => writer.stdout() != "")
+    main_host().edit_disk(disk => disk.files[log_path].extend([7, 7, 7]))
+    expect run_command("gaps site") == CommandResult { stdout: "T0,3,3,\n" }
   })
 }
