@@ -192,16 +192,16 @@ UNCLOSED_WARNING = (
 )
 
 
-# Appends 200 lifts while some calls on the log fail. strace counts each thread's calls separately.
-def append_with_faults(writers, *faults):
+# Appends lines while some calls on the log fail. strace counts each thread's calls separately.
+def append_with_faults(writers, *faults, lines):
     options = ["-P", os.path.abspath(LOG), "-P", os.path.abspath("answers")]
     options += [f"--inject={fault}" for fault in faults]
-    return run_traced(["append", "site", "--writers", str(writers)], lifts(1, 200), options)
+    return run_traced(["append", "site", "--writers", str(writers)], lines, options)
 
 
 def test_a_failed_commit(writers, faults, last_steps, is_cut_off):
     earlier = start_log()
-    run = append_with_faults(writers, *faults)
+    run = append_with_faults(writers, *faults, lines=lifts(1, 200))
     expect_steps(run, f"cut sync mark sync mark sync (batch sync mark )+{last_steps}")
     expect_answers_follow_syncs(run)
 
@@ -261,6 +261,53 @@ def test_an_interrupted_append(call, fault, lift_count=4):
     raise AssertionError(f"{call} never stopped failing")
 
 
+def numbered_lift(number, load):
+    return b"Crane-%04d,#%d,%d,2027-01-06T08:30:00.000Z" % (number, number, load)
+
+
+# Each number is sent three times in a row: a lift, its repeat and a conflict.
+def copies(count):
+    return [numbered_lift(n, load) for n in range(count) for load in (500, 500, 600)]
+
+
+def test_copies_in_one_batch():
+    earlier = start_log()
+    run = run_traced(["append", "site", "--writers", "8"], copies(1))
+    expect_steps(run, f"{RECOVERY}batch sync mark sync ")
+    expect_answers_follow_syncs(run)
+    assert run.exit_code == 1 and run.answers == [b"4," + numbered_lift(0, 500)] * 2
+    assert run.errors == [
+        b"liftlog: line 3: not saved: conflicts with position 4",
+        b"liftlog: repeats: 1",
+        b"liftlog: lines not confirmed: 1",
+    ]
+    assert output_of("read", "site") == earlier + run.answers[:1]
+
+
+def test_copies_in_a_failed_batch(faults, is_cut_off):
+    earlier, sent = start_log(), copies(40)
+    run = append_with_faults(3, *faults, lines=sent)
+    expect_answers_follow_syncs(run)
+
+    # Each batch is the three copies of one number, and all of the last batch's hear its failure.
+    number = run.steps().count("batch") - 1
+    verdict = b"not saved" if is_cut_off else b"not confirmed, but may have been saved"
+    for line in range(3 * number + 1, 3 * number + 4):
+        reason = b'%s: "site/lifts.log": the system reported an error' % verdict
+        assert b"liftlog: line %d: %s" % (line, reason) in run.errors
+    assert run.exit_code == 1 and len(run.answers) == 2 * number > 0
+
+    # If recovery keeps that lift, it's a repeat, and isn't confirmed until the copy is synced.
+    lift = numbered_lift(number, 500)
+    later = run_traced(["append", "site"], [lift])
+    assert later.exit_code == 0 and later.answers == [b"%d,%s" % (len(earlier) + number + 1, lift)]
+    assert (b"liftlog: repeats: 1" in later.errors) != is_cut_off
+    before_answer = f"{RECOVERY}batch sync mark " if is_cut_off else RECOVERY_BY_COPY
+    expect_steps(later, f"{before_answer}sync ")
+    assert re.match(before_answer, "".join(f"{c.step} " for c in later.calls))
+    assert output_of("read", "site") == earlier + run.answers[::2] + later.answers
+
+
 def can_trace():
     return shutil.which("strace") and subprocess.call(["strace", "-o", "trace", "true"]) == 0
 
@@ -282,6 +329,11 @@ for writers in (1, 4):
     test_a_failed_commit(writers, [FAILED_SYNC, FAILED_CUT], "batch sync! cut! ", is_cut_off=False)
     test_a_failed_commit(writers, [FAILED_BATCH], "batch! cut sync ", is_cut_off=True)
     test_a_failed_commit(writers, [FAILED_MARK], "batch sync mark! ", is_cut_off=False)
+
+test_copies_in_one_batch()
+test_copies_in_a_failed_batch([FAILED_SYNC], is_cut_off=True)
+test_copies_in_a_failed_batch([FAILED_SYNC, FAILED_CUT], is_cut_off=False)
+test_copies_in_a_failed_batch([FAILED_MARK], is_cut_off=False)
 
 for call in ("pwrite64", "fsync", "ftruncate", "/^rename"):
     for fault in ("error=EIO", "signal=KILL"):
