@@ -1,0 +1,56 @@
+#!/usr/bin/env python3
+# Gives the built program a log that was written by the last version whose lifts had no numbers.
+import os
+import pathlib
+import subprocess
+
+PROGRAM = os.environ["PROGRAM"]
+
+MARKS = [
+    "4c4946544c4f47317420000000000000030000000000000045842dcb",
+    "4c4946544c4f4731482000000000000002000000000000006f039af7",
+]
+BATCHES = (
+    "00000000000000003000000000000000e27df5ab7758c671"
+    "a203ad4212a1a0f81e00f24f8762640647546f776572203119c4091e0179e38a626406494b72616e2053c3bc64192003"
+    "020000000000000014000000000000004760acd45c60b4d9"
+    "a103ad4212a1a0f81e00fde7d363640642233305"
+)
+OLD_LOG = b"".join(bytes.fromhex(mark).ljust(4096, b"\0") for mark in MARKS) + bytes.fromhex(BATCHES)
+
+# The first three are in that log.
+LIFTS = [
+    "Tower 1,2500,2027-01-06T08:30:00.000Z\n",
+    "Kran Süd,800,2027-01-06T08:31:00.000001Z\n",
+    "#3,5,2027-01-06T10:03:00.000Z\n",
+    "Tower 1,#1,2500,2027-01-06T08:30:00.000Z\n",
+]
+SHOWN = [f"{position},{lift}" for position, lift in enumerate(LIFTS, start=1)]
+
+
+def run(*arguments, lines=()):
+    done = subprocess.run(
+        [PROGRAM, *arguments], input="".join(lines), capture_output=True, check=True, encoding="utf-8"
+    )
+    return done.stdout.splitlines(keepends=True), done.stderr
+
+
+def test_it_keeps_its_positions_and_takes_numbered_lifts():
+    os.mkdir("site")
+    pathlib.Path("site/lifts.log").write_bytes(OLD_LOG)
+    assert run("read", "site") == (SHOWN[:3], "")
+    assert run("gaps", "site") == ([], "")
+    assert run("append", "site", lines=LIFTS[3:]) == (SHOWN[3:], "")
+    assert run("append", "site", lines=LIFTS[3:]) == (SHOWN[3:], "liftlog: repeats: 1\n")
+    assert run("read", "site") == (SHOWN, "")
+    assert run("gaps", "site") == (["Tower 1,1,1,\n"], "")
+
+
+def test_a_log_without_numbers_has_the_same_bytes():
+    run("append", "new", lines=LIFTS[:2])
+    run("append", "new", lines=LIFTS[2:3])
+    assert pathlib.Path("new/lifts.log").read_bytes() == OLD_LOG
+
+
+test_it_keeps_its_positions_and_takes_numbered_lifts()
+test_a_log_without_numbers_has_the_same_bytes()
