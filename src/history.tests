@@ -24,7 +24,15 @@ fn read_all(bytes: [u8]) -> (Int, Damage?) {
 
 fn whole_end(bytes: [u8]) -> Boundary {
   file = file_with(bytes)
-  end_of_whole_batches(file, read_marks(file).synced, (_, _) => {})
+  synced = read_marks(file).synced
+  var count = synced.lift_count
+  end = end_of_whole_batches(file, synced, (position, found) => {
+    count += 1
+    expect position == count and found == lift(count)
+  })
+
+  expect count == end.lift_count
+  end
 }
 
 test "the lifts up to the later mark are read in order" {

@@ -165,6 +165,12 @@ pub proof fn a_batch_reads_back(lifts_before: Size, lifts: List<Lift>) {
       and header.body_size == batch.size - header_size
       and decode_body(header, batch[header_size..]) == lifts
   }
+
+  lifts_read_back(lifts)
+}
+
+proof fn lifts_read_back(lifts: List<Lift>) {
+  claim if encode_lifts(lifts) returns body { decode_lifts(body) == lifts }
 }
 
 proof fn a_changed_byte_breaks_the_checksum(record: [u8], at: Int, byte: u8) {

@@ -81,6 +81,10 @@ pub fn LiftLog.open(folder: Path) -> LiftLog {
   var known = Register.new()
   recovery.Recovered { file, end, report } =
     recovery.recover(file_in(folder), (_, lift) => known.add(lift))
+  if known.lift_count != end.lift_count {
+    panic("recovery passes on each lift that it keeps, once")
+  }
+
   writer_sign.put_up(file)
   LiftLog { lock, path: file_in(folder), file, end, known, recovery: report }
 }
@@ -111,6 +115,13 @@ pub fn LiftLog.commit(edit self, lifts: List<Lift>) -> List<Outcome> fails Commi
   claim if succeeds {
     result.size == lifts.size and every index, outcome in result {
       register.is_true_of(outcome, lifts[index], @known.lifts)
+    }
+  }
+
+  // The harm: it never adds a second lift with the same crane and number.
+  claim if succeeds {
+    every position in old @end.lift_count + 1..=@end.lift_count {
+      register.is_first_at(@known.lifts, position)
     }
   }
 

@@ -38,6 +38,25 @@ pub spec fn is_true_of(outcome: Outcome, lift: Lift, log: [Lift]) -> Bool {
   }
 }
 
+// However much the log grows, every answer about one crane and number names the same position.
+pub proof fn a_number_keeps_its_position(
+  log: [Lift],
+  added: [Lift],
+  first: (Lift, Outcome),
+  second: (Lift, Outcome),
+) {
+  require share_a_number(first.0, second.0)
+  require is_true_of(first.1, first.0, log), is_true_of(second.1, second.0, log + added)
+
+  claim first.1.position() == second.1.position()
+}
+
+spec fn Outcome.position(self) -> Int {
+  match self {
+    :saved(position) | :repeat(position) | :conflict(position) => position
+  }
+}
+
 pub spec fn saved_positions(outcomes: [Outcome]) -> [Int] {
   last = outcomes.last() else return []
   earlier = saved_positions(outcomes[..outcomes.size - 1])
