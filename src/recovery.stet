@@ -187,6 +187,8 @@ pub fn recover(path: Path, visit: fn(Position, Lift)) -> Recovered {
     end = history.end_of_whole_batches(file, marks.synced, visit)
   }
 
+  prove is_the_end(end)  // This keeps the proof about the marks short.
+
   // An earlier run may have been killed after it made the file, and before it synced the name.
   io.sync_parent(path)
 
@@ -195,6 +197,7 @@ pub fn recover(path: Path, visit: fn(Position, Lift)) -> Recovered {
 
   // A mark that reads back may be one whose sync failed, so both are written again. Each is synced
   // before the other is touched.
+  proof layout.a_mark_reads_back(end)
   for slot in [marks.spare, marks.spare.other()] {
     file.write_at(slot.offset, layout.encode_mark(end))
     file.sync()
