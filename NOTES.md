@@ -1,7 +1,10 @@
 # Notes
 
 ## Open questions about the spec
-None.
+- Should `gaps --since` call a number missing if its lift is in the log, but timed before TIME? That
+  can happen when a console's clock is set back: #1 at 08:00, #2 at 05:00 and #3 at 09:00, since
+  06:00. The ticket leaves earlier lifts out of the report, which could mean that 2 is listed. But
+  that would break rule 13, and send a supervisor after a lift that's saved. So 2 isn't listed.
 
 ## Rules that must always hold
 1. I'm never told that my lift is saved until it has been synced to the disk.
@@ -24,7 +27,10 @@ None.
 12. When my lift is confirmed, even as a repeat, that very lift is synced at the position that I'm
     given.
 13. `gaps` calls a number between a crane's lowest and highest missing just when `read` wouldn't
-    show it.
+    show it. That holds with `--since` too, whatever the time of that number's lift.
+14. With `--since TIME`, a crane gets a line just when it has a numbered lift at TIME or later among
+    those that `read` shows, unless the log is damaged.
+15. With a TIME before all of my lifts, I get the same report as without the option.
 
 ## Other rules that a user would notice
 - A load is a weight in whole kilograms.
@@ -70,6 +76,8 @@ None.
   It may have been only an unfinished tail, but nothing shows which of the marks was the later.
 - `read` prints the lifts before any damage, and none after it. `gaps` then prints no cranes. Where
   `read` exits with 4, `gaps` does too, after it has printed the cranes for the lifts that are shown.
+- The TIME of `--since` is read as a lift's is: spaces around it, and digits past the microsecond,
+  are dropped.
 - A damaged log is never repaired, and takes no more lifts. What `read` shows goes into a new log.
 - `append` pauses while nobody reads its output. If that can't be written, as on a full disk, it goes
   on saving lifts, and says at the end that its answers were lost.
