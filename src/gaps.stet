@@ -8,22 +8,29 @@ data Gap { first: u64, last: u64 }
 
 data Coverage { lowest: u64, highest: u64, gaps: List<Gap> }
 
-fn coverage_of(numbers: [u64]) -> Coverage {
-  proved require numbers.size > 0
+// Times needn't follow numbers, so an earlier lift may lie between two recent ones. It isn't
+// missing.
+fn coverage_of(recent: [u64], earlier: [u64]) -> Coverage {
+  proved require recent.size > 0
 
-  claim numbers.has(result.lowest) and numbers.has(result.highest)
-  claim every number in numbers { result.lowest <= number <= result.highest }
+  claim recent.has(result.lowest) and recent.has(result.highest)
+  claim every number in recent { result.lowest <= number <= result.highest }
 
-  // A number is called missing just when it's between those two, and isn't there.
+  // A number is called missing just when it's between those two, and is in neither list.
   claim every number: u64 {
     is_in_a_gap(number, result.gaps)
-      == (result.lowest <= number <= result.highest and not numbers.has(number))
+      == (result.lowest <= number <= result.highest
+        and not recent.has(number)
+        and not earlier.has(number))
   }
 
   claim are_ascending_and_apart(result.gaps)
 
-  sorted = numbers.sorted()
-  Coverage { lowest: sorted[0], highest: sorted[sorted.size - 1], gaps: gaps_in(sorted) }
+  (some(lowest), some(highest)) = (recent.min(), recent.max()) else panic("it isn't empty")
+  var present = earlier.filter(number => lowest < number < highest)
+  present.extend(recent)
+  present.sort()
+  Coverage { lowest, highest, gaps: gaps_in(present) }
 }
 
 spec fn is_in_a_gap(number: Int, gaps: [Gap]) -> Bool {
@@ -59,16 +66,14 @@ fn Gap.text(self) -> Text {
 }
 
 // The numbers that each crane has used.
-pub type Survey { by_crane: Map<CraneName, List<u64>> = Map() }
+type Numbers { by_crane: Map<CraneName, List<u64>> = Map() }
   claim every _, numbers in @by_crane { numbers.size > 0 }
 
-pub fn Survey.new() -> Survey { Survey {} }
-
-spec fn Survey.has(self, crane: CraneName, number: u64) -> Bool {
+spec fn Numbers.has(self, crane: CraneName, number: u64) -> Bool {
   @by_crane.get(crane) is some(numbers) and numbers.has(number)
 }
 
-pub fn Survey.add(edit self, lift: Lift) {
+fn Numbers.add(edit self, lift: Lift) {
   claim every crane: CraneName {
     every number: u64 {
       @has(crane, number)
@@ -79,10 +84,28 @@ pub fn Survey.add(edit self, lift: Lift) {
   if lift.number is some(number) { @by_crane.get_or_insert(lift.crane, []).push(number) }
 }
 
-// Returns a line such as "Tower 1,1,9,3-5 8" for each crane, in the order of the names' bytes.
+// A lift is recent if its own time is `since` or later. With no `since`, every lift is.
+pub type Survey { since: Moment?, recent: Numbers = Numbers {}, earlier: Numbers = Numbers {} }
+
+pub fn Survey.new(since: Moment?) -> Survey { Survey { since } }
+
+pub fn Survey.add(edit self, lift: Lift) {
+  if @since is some(since) and lift.at < since { @earlier.add(lift) } else { @recent.add(lift) }
+}
+
+// The cranes that get a line, in the order of their names' bytes.
+fn Survey.cranes(self) -> List<CraneName> { @recent.by_crane.keys().sorted() }
+
+fn Survey.coverage(self, crane: CraneName) -> Coverage {
+  proved require @recent.by_crane.has(crane)
+
+  coverage_of(@recent.by_crane[crane], @earlier.by_crane.get(crane) else [])
+}
+
+// Returns a line such as "Tower 1,1,9,3-5 8" for each crane that has a recent numbered lift.
 pub fn Survey.lines(self) -> List<Text> {
-  @by_crane.keys().sorted().map(crane => {
-    Coverage { lowest, highest, gaps } = coverage_of(@by_crane[crane])
+  @cranes().map(crane => {
+    Coverage { lowest, highest, gaps } = @coverage(crane)
     "{crane},{lowest},{highest},{gaps.map(gap => gap.text()).join(" ")}"
   })
 }

@@ -119,7 +119,7 @@ fn print_gaps(folder: Path) -> u8 {
     result == if lift_log.read returned :maybe_lifts(_) { 4 } else { 0 }
   }
 
-  var survey = gaps.Survey.new()
+  var survey = gaps.Survey.new(since: none)
   remainder = lift_log.read(folder, (_, lift) => survey.add(lift))
   for line in survey.lines() { Console.print(line) }
   report_remainder(remainder)
