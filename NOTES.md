@@ -77,7 +77,7 @@
 - `read` prints the lifts before any damage, and none after it. `gaps` then prints no cranes. Where
   `read` exits with 4, `gaps` does too, after it has printed the cranes for the lifts that are shown.
 - The TIME of `--since` is read as a lift's is: spaces around it, and digits past the microsecond,
-  are dropped.
+  are dropped. If the option is given twice, only the last is read, as with `--writers`.
 - A damaged log is never repaired, and takes no more lifts. What `read` shows goes into a new log.
 - `append` pauses while nobody reads its output. If that can't be written, as on a full disk, it goes
   on saving lifts, and says at the end that its answers were lost.

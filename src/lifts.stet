@@ -25,7 +25,8 @@ pub table InvalidLift | message: LogLine {
 }
 
 // `time.parse` also takes a zone such as +05, which may be a +05:30 that was cut short.
-fn parse_time(text: Str) -> Moment? {
+pub fn parse_time(field: Str) -> Moment? {
+  text = field.trim()
   if text.get(text.size - 3) is some('+' | '-') { return none }
   time.parse(text)
 }
@@ -47,7 +48,7 @@ pub fn Lift.parse(line: [u8]) -> Lift {
     crane: CraneName.of(copy crane.trim()) else fail InvalidLift.bad_crane,
     number,
     load_kg: load.trim().to_u64() else fail InvalidLift.bad_load,
-    at: parse_time(at.trim()) else fail InvalidLift.bad_time,
+    at: parse_time(at) else fail InvalidLift.bad_time,
   }
 }
 

@@ -8,6 +8,7 @@ import ./group_commit
 import ./history { Damage }
 import ./layout { Boundary }
 import ./lift_log { LiftLog }
+import ./lifts
 
 // No command gets around the functions whose claims keep the log safe.
 claim never uses files except [
@@ -25,15 +26,33 @@ claim never uses LiftLog.commit except [group_commit.serve_batch]
 type Command =
   | append(folder: cli.File, AppendOptions)  // save each CRANE,[#NUMBER,]KILOGRAMS,TIME line
   | read(folder: cli.File)                   // print the confirmed lifts
-  | gaps(folder: cli.File)                   // print the numbers that each crane is missing
+  | gaps(folder: cli.File, GapsOptions)      // print the numbers that each crane is missing
   | recover(folder: cli.File)                // check the log, and drop an unfinished tail
 
 data AppendOptions {
   writers: WriterCount = 8,  // how many lifts may wait for an answer at once
 }
 
+data GapsOptions {
+  since: LiftTime?,  // report on the lifts from this time on, as in 2027-01-06T06:00:00Z
+}
+
+// As an option, a plain Moment would take forms that a lift's time doesn't.
+data LiftTime { at: Moment }
+
+LiftTime is Shown {
+  fn text(self) -> Text { "{@at}" }
+}
+
+LiftTime is FromText {
+  misfit = "has to be a time like 2027-01-06T08:30:00Z"
+
+  fn read(text: Str) -> LiftTime? { LiftTime { at: try lifts.parse_time(text) } }
+}
+
 Command is cli.Cli
 AppendOptions is cli.Cli { writers as "-w --writers" }
+GapsOptions is cli.Cli { since as "--since TIME" }
 
 const exit_unconfirmed: u8 = 1
 const exit_failed: u8 = 2
@@ -96,7 +115,7 @@ fn print_lifts(folder: Path) -> u8 {
   )
 }
 
-fn print_gaps(folder: Path) -> u8 {
+fn print_gaps(folder: Path, since: Moment?) -> u8 {
   // On damage it prints nothing, since it would call saved lifts missing.
   claim before Console.print(_) { lift_log.read returned _ }
   claim never uses files except [files.read]
@@ -119,7 +138,7 @@ fn print_gaps(folder: Path) -> u8 {
     result == if lift_log.read returned :maybe_lifts(_) { 4 } else { 0 }
   }
 
-  var survey = gaps.Survey.new(since: none)
+  var survey = gaps.Survey.new(since)
   remainder = lift_log.read(folder, (_, lift) => survey.add(lift))
   for line in survey.lines() { Console.print(line) }
   report_remainder(remainder)
@@ -140,13 +159,22 @@ fn run(command: Command) -> u8 {
   match command {
     :append(folder, options) => append(folder.path(), options.writers)
     :read(folder) => print_lifts(folder.path())
-    :gaps(folder) => print_gaps(folder.path())
+    :gaps(folder, options) => print_gaps(folder.path(), options.since?.at)
     :recover(folder) => recover(folder.path())
   }
 }
 
+// In `gaps --since site`, the folder is taken for the time, so cli would blame only the folder.
+fn report_usage(error: cli.Error) -> u8 {
+  if error.reason is :too_few and Env.args().any(argument => argument == "--since") {
+    return cli.report(cli.invalid("liftlog", "expected a FOLDER, and a TIME after --since"))
+  }
+
+  cli.report(error)
+}
+
 fn main() -> u8 {
-  command = cli.read<Command>("liftlog") catch e { return cli.report(e) }
+  command = cli.read<Command>("liftlog") catch e { return report_usage(e) }
   run(command) catch e {
     match e {
       Damage(damage) => io.report(exit_damaged, "liftlog: {damage}")
