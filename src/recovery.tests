@@ -155,3 +155,24 @@ test "a file that has lost its end since it was checked isn't replaced by a shor
   ) fails io.Error { reason: :changed, .. }
   expect io.read("log") == shorter
 }
+
+test "a log that takes the place of the one being recovered isn't overwritten" {
+  io.save("log", sample_log([1, 3], marked: 1).bytes)
+  other = sample_log([2], marked: 1).bytes
+  was_refused = {
+    _ = recover("log", (position, _) => if position == 1 {
+      {
+        io.rename("log", "old")
+        io.save("log", other)
+      } catch error {
+        panic("{error}")
+      }
+    })
+
+    false
+  } catch _ {
+    true
+  }
+
+  expect io.read("log") == other and was_refused
+}
