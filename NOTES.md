@@ -31,6 +31,7 @@
 14. With `--since TIME`, a crane gets a line just when it has a numbered lift at TIME or later among
     those that `read` shows, unless the log is damaged.
 15. With a TIME before all of my lifts, I get the same report as without the option.
+16. Recovering one log never changes another, short of the instants that README.md gives.
 
 ## Other rules that a user would notice
 - A load is a weight in whole kilograms.

@@ -9,7 +9,8 @@ import ./file_spec { is_whole, mark_in }
 import ./history { Position }
 import ./layout { Boundary, Slot }
 import ./lifts { Lift }
-import ./recovery { InUse }
+import ./log_folder { LogFolder, file_in }
+import ./recovery
 import ./register { Outcome, Register }
 import ./writer_sign
 
@@ -32,7 +33,7 @@ pub CommitError is Shown {
 }
 
 pub type LiftLog {
-  lock: io.Lock,
+  folder: LogFolder,
   path: Path,
   file: io.File,
   spare: Slot = :first,  // where the next mark goes
@@ -49,8 +50,6 @@ pub type LiftLog {
     if old @is_blocked { @is_blocked }
   }
 
-pub fn file_in(folder: Path) -> Path { "{folder}/lifts.log" }
-
 // Makes an empty log, unless the folder has one already.
 pub fn create_if_missing(folder: Path) {
   claim never uses files except [files.read, io.make_folders, io.save_new]
@@ -64,7 +63,7 @@ pub fn create_if_missing(folder: Path) {
 // log is already open for writing, here or in another process.
 pub fn LiftLog.open(folder: Path) -> LiftLog {
   // Recovery runs under the lock, and the next batch goes where it says that the log ends.
-  claim before recovery.recover(path, _) { io.lock returned _ and path == file_in(folder) }
+  claim before recovery.recover(locked, _) { log_folder.lock returned _ and locked.path == folder }
   claim if succeeds {
     not result.is_blocked
       and result.path == file_in(folder)
@@ -75,18 +74,17 @@ pub fn LiftLog.open(folder: Path) -> LiftLog {
   claim before writer_sign.put_up(_) { recovery.recover returned _ }
   claim if succeeds { writer_sign.put_up called }
 
-  claim never uses files except [io.lock, recovery.recover, writer_sign.put_up]
+  claim never uses files except [log_folder.lock, recovery.recover, writer_sign.put_up]
 
-  lock = io.lock("{folder}/", wait: 0s) catch io.Error { reason: :busy, .. } { fail InUse {} }
+  locked = log_folder.lock(folder)
   var known = Register.new()
-  recovery.Recovered { file, end, report } =
-    recovery.recover(file_in(folder), (_, lift) => known.add(lift))
+  recovery.Recovered { file, end, report } = recovery.recover(locked, (_, lift) => known.add(lift))
   if known.lift_count != end.lift_count {
     panic("recovery passes on each lift that it keeps, once")
   }
 
   writer_sign.put_up(file)
-  LiftLog { lock, path: file_in(folder), file, end, known, recovery: report }
+  LiftLog { folder: locked, path: file_in(folder), file, end, known, recovery: report }
 }
 
 // Whether the latest look at this name found the file that's held open, and no link to it.

@@ -4,6 +4,7 @@ import ./helpers {
   Sent, confirmed_lifts, lift, lift_range, model_commit, new_log, numbered_lift, recovered_lifts,
   sample_log, saved_at,
 }
+import ./log_folder { InUse, Moved }
 
 with Fs, Disk, FileInfo, FileControl = FakeDisk.new()
 
@@ -371,7 +372,7 @@ fn play(run: Run, edit heard: Heard) {
   }
 }
 
-fn with_faults(runs: [Run], play_run: fn(Run) fails io.Error | history.Damage | InUse) {
+fn with_faults(runs: [Run], play_run: fn(Run) fails io.Error | history.Damage | InUse | Moved) {
   Disk.garbles_torn_writes = true
   for run in runs {
     match run.fault {

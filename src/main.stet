@@ -9,6 +9,7 @@ import ./history { Damage }
 import ./layout { Boundary }
 import ./lift_log { LiftLog }
 import ./lifts
+import ./log_folder
 
 // No command gets around the functions whose claims keep the log safe.
 claim never uses files except [
@@ -98,7 +99,7 @@ fn print_lifts(folder: Path) -> u8 {
     every end: Boundary {
       if succeeds
           and result == 0
-          and io.holds(lift_log.file_in(folder).display(), contents)
+          and io.holds(log_folder.file_in(folder).display(), contents)
           and is_whole(contents, layout.start, end) {
         history.pass_on.calls.size >= end.lift_count or Disk.is_locked returned :locked
       }
@@ -126,7 +127,7 @@ fn print_gaps(folder: Path, since: Moment?) -> u8 {
     every end: Boundary {
       if succeeds
           and result == 0
-          and io.holds(lift_log.file_in(folder).display(), contents)
+          and io.holds(log_folder.file_in(folder).display(), contents)
           and is_whole(contents, layout.start, end) {
         history.pass_on.calls.size >= end.lift_count or Disk.is_locked returned :locked
       }

@@ -2,13 +2,13 @@
 // the disk, and is covered by a mark. It can be killed at any step and run again.
 must only panic explicitly
 
-import file_details
 import io
 import system
 import ./file_spec { is_whole, mark_in }
 import ./history { Position }
 import ./layout { Boundary }
 import ./lifts { Lift }
+import ./log_folder { LogFolder }
 
 pub data Report {
   lift_count: Size,       // the lifts that the log now has
@@ -18,12 +18,6 @@ pub data Report {
 }
 
 pub data Recovered { file: io.File, end: Boundary, report: Report }
-
-pub data InUse {}
-
-pub InUse is Shown {
-  fn text(self) -> LogLine { "another writer has the log open" }
-}
 
 spec fn is_the_mark(boundary: Boundary) -> Bool {
   last history.read_marks returned marks and boundary == marks.synced
@@ -42,23 +36,28 @@ spec fn is_all_locked() -> Bool {
   after io.open_to_write returned _ { io.File.lock(shared: false) returned _ }
 }
 
+// Whether the log has been seen in its place since the last wait for the disk.
+spec fn is_freshly_checked() -> Bool {
+  LogFolder.check returned _
+    and (after io.Folder.sync returned _ { LogFolder.check returned _ })
+    and after io.File.sync returned _ { LogFolder.check returned _ }
+}
+
 // Whether this many bytes take in every whole batch that the file has.
-spec fn keeps_every_batch(path: Path, size: Int) -> Bool {
+spec fn keeps_every_batch(name: Str, size: Int) -> Bool {
   every contents: List<u8> {
     every end: Boundary {
-      if io.holds(path.display(), contents) and is_whole(contents, layout.start, end) {
-        end.offset <= size
-      }
+      if io.holds(name, contents) and is_whole(contents, layout.start, end) { end.offset <= size }
     }
   }
 }
 
 // Whether this many bytes take in whatever a mark that can't be read may have covered. That's the
 // batch after the other mark, if the file has any of it.
-spec fn covers_a_lost_mark(path: Path, size: Int) -> Bool {
+spec fn covers_a_lost_mark(name: Str, size: Int) -> Bool {
   every contents: List<u8> {
     every slot: layout.Slot {
-      if io.holds(path.display(), contents)
+      if io.holds(name, contents)
           and mark_in(contents, slot) is none
           and mark_in(contents, slot.other()) is some(other) {
         size > other.offset or size == contents.size
@@ -67,14 +66,40 @@ spec fn covers_a_lost_mark(path: Path, size: Int) -> Bool {
   }
 }
 
-// The caller has to hold the lock on the file's folder. If this finds `Damage`, it has changed
-// nothing. If it succeeds, it has passed just the lifts that it kept to `visit`, in order.
-pub fn recover(path: Path, visit: fn(Position, Lift)) -> Recovered {
-  // No other writer can have the file, by any name, from before it's checked. That goes for a copy
-  // too.
-  claim before history.read_marks(_) { is_all_locked() }
-  claim before history.end_of_whole_batches(_, _, _) { is_all_locked() }
-  claim if succeeds { is_all_locked() }
+// The file that's being recovered, and the size that recovery found or left it at.
+data Log { file: io.File, size: Size }
+
+// If this finds `Damage`, it has changed nothing. If it succeeds, it has passed just the lifts that
+// it kept to `visit`, in order. It fails with `Moved` if the log is moved or replaced meanwhile.
+pub fn recover(folder: LogFolder, visit: fn(Position, Lift)) -> Recovered {
+  // No other writer can have the file, by any name, from before it's checked.
+  claim before mend(_, log, _) {
+    is_all_locked() and log.file.name == log_folder.file_in(folder.path).display()
+  }
+
+  claim mend.calls.size <= 1
+  claim if succeeds {
+    last mend returned (end, report) and result.end == end and result.report == report
+  }
+
+  claim never uses files except [files.read, LogFolder.open_log, mend]
+
+  file = folder.open_log()
+  var log = Log { size: file.size(), file }
+  (end, report) = mend(folder, edit log, visit) catch error {
+    // Otherwise the log that took this one's place would be blamed, and might be rebuilt.
+    folder.check(log.file, log.size) catch io.Error(_) {}
+    fail error
+  }
+
+  Recovered { file: take log.file, end, report }
+}
+
+fn mend(folder: LogFolder, edit log: Log, visit: fn(Position, Lift)) -> (Boundary, Report) {
+  // The harm: it never goes on to cut, mark or report a log without seeing that it's still there.
+  claim before io.File.resize(_, _) { is_freshly_checked() }
+  claim before io.File.write_at(_, _, _) { is_freshly_checked() }
+  claim if succeeds { is_freshly_checked() }
 
   // Nothing is changed until confirmed history has been checked, and none of that is cut off.
   claim before io.File.resize(_, size) {
@@ -86,18 +111,18 @@ pub fn recover(path: Path, visit: fn(Position, Lift)) -> Recovered {
 
   // Both checks are of this file, and go by its own marks.
   claim history.read_marks.calls.size <= 1
-  claim before history.read_marks(file) { file.name == path.display() }
+  claim before history.read_marks(file) { file.name == old log.file.name }
   claim before history.read_confirmed(file, synced, _) {
-    file.name == path.display() and is_the_mark(synced)
+    file.name == old log.file.name and is_the_mark(synced)
   }
 
   claim before history.end_of_whole_batches(file, synced, _) {
-    file.name == path.display() and is_the_mark(synced)
+    file.name == old log.file.name and is_the_mark(synced)
   }
 
   // The file is only copied or cut at the end of its whole batches, as found since it last changed.
-  claim before replace_with_copy(file, to, synced, end) {
-    file.name == path.display() and to == path and is_the_mark(synced) and is_the_end(end)
+  claim before replace_with_copy(_, copied, synced, end) {
+    copied.file.name == old log.file.name and is_the_mark(synced) and is_the_end(end)
   }
 
   claim before io.File.resize(_, size) {
@@ -107,13 +132,15 @@ pub fn recover(path: Path, visit: fn(Position, Lift)) -> Recovered {
   }
 
   // The harm: no whole batch, which may have been confirmed, is left out of the copy or cut off.
-  claim before replace_with_copy(_, _, _, end) { keeps_every_batch(path, end.offset) }
-  claim before io.File.resize(_, size) { replace_with_copy called or keeps_every_batch(path, size) }
+  claim before replace_with_copy(_, _, _, end) { keeps_every_batch(old log.file.name, end.offset) }
+  claim before io.File.resize(_, size) {
+    replace_with_copy called or keeps_every_batch(old log.file.name, size)
+  }
 
   // Nor is a batch, whole or not, that may only lack a mark because the mark was damaged.
-  claim before replace_with_copy(_, _, _, end) { covers_a_lost_mark(path, end.offset) }
+  claim before replace_with_copy(_, _, _, end) { covers_a_lost_mark(old log.file.name, end.offset) }
   claim before io.File.resize(_, size) {
-    replace_with_copy called or covers_a_lost_mark(path, size)
+    replace_with_copy called or covers_a_lost_mark(old log.file.name, size)
   }
 
   // A batch after the mark may be one whose sync failed, so it's never marked where it lies.
@@ -125,7 +152,7 @@ pub fn recover(path: Path, visit: fn(Position, Lift)) -> Recovered {
   // The end is written to the spare slot and then to the other, each time with all before it
   // synced.
   claim before io.File.write_at(_, at, data) {
-    io.sync_parent returned _
+    io.Folder.sync returned _
       and io.File.resize returned _
       and is_all_synced()
       and layout.decode_mark(data) is some(mark)
@@ -139,8 +166,8 @@ pub fn recover(path: Path, visit: fn(Position, Lift)) -> Recovered {
   claim if succeeds {
     io.File.write_at.calls.size == 2
       and is_all_synced()
-      and is_the_end(result.end)
-      and result.report.lift_count == result.end.lift_count
+      and is_the_end(result.0)
+      and result.1.lift_count == result.0.lift_count
   }
 
   claim if fails history.Damage(_) {
@@ -149,22 +176,20 @@ pub fn recover(path: Path, visit: fn(Position, Lift)) -> Recovered {
 
   claim never uses files except [
     files.read,
-    open_alone,
-    io.sync_parent,
+    io.Folder.sync,
     io.File.sync,
     io.File.resize,
     io.File.write_at,
     replace_with_copy,
   ]
 
-  var file = open_alone(path)
-  marks = history.read_marks(file)
-  bytes_after_mark = history.read_confirmed(file, marks.synced, visit)
+  marks = history.read_marks(log.file)
+  bytes_after_mark = history.read_confirmed(log.file, marks.synced, visit)
 
-  var end = history.end_of_whole_batches(file, marks.synced, (_, _) => {})
+  var end = history.end_of_whole_batches(log.file, marks.synced, (_, _) => {})
   prove every contents: List<u8> {
     every other: Boundary {
-      if io.holds(path.display(), contents) and is_whole(contents, layout.start, other) {
+      if io.holds(log.file.name, contents) and is_whole(contents, layout.start, other) {
         other.offset <= end.offset
       }
     }
@@ -180,29 +205,33 @@ pub fn recover(path: Path, visit: fn(Position, Lift)) -> Recovered {
   }
 
   if end != marks.synced or marks.has_unreadable {
-    file = replace_with_copy(file, path, marks.synced, end)
+    log = Log { file: replace_with_copy(folder, log, marks.synced, end), size: end.offset }
 
     // The system may have forgotten unsynced bytes while they were copied, so look again. Only now
     // is it known which lifts after the mark are kept.
-    end = history.end_of_whole_batches(file, marks.synced, visit)
+    end = history.end_of_whole_batches(log.file, marks.synced, visit)
   }
 
   prove is_the_end(end)  // This keeps the proof about the marks short.
 
   // An earlier run may have been killed after it made the file, and before it synced the name.
-  io.sync_parent(path)
+  folder.held.sync()
 
-  file.resize(end.offset)
-  file.sync()
+  folder.check(log.file, log.size)
+  log.file.resize(end.offset)
+  log.size = end.offset
+  log.file.sync()
 
   // A mark that reads back may be one whose sync failed, so both are written again. Each is synced
   // before the other is touched.
   proof layout.a_mark_reads_back(end)
   for slot in [marks.spare, marks.spare.other()] {
-    file.write_at(slot.offset, layout.encode_mark(end))
-    file.sync()
+    folder.check(log.file, log.size)
+    log.file.write_at(slot.offset, layout.encode_mark(end))
+    log.file.sync()
   }
 
+  folder.check(log.file, log.size)
   report = Report {
     lift_count: end.lift_count,
     unmarked_lifts: end.lift_count - marks.synced.lift_count,
@@ -211,42 +240,29 @@ pub fn recover(path: Path, visit: fn(Position, Lift)) -> Recovered {
     has_mended_mark: marks.has_unreadable,
   }
 
-  Recovered { file, end, report }
-}
-
-// Opens the file and locks it, which keeps out a writer that has it in another folder, by a hard
-// link or a move. A symbolic link is refused, since the copy would go to a folder that recovery has
-// neither locked nor synced.
-fn open_alone(path: Path) -> io.File {
-  claim never uses files except [files.read, io.open_to_write, io.File.lock]
-
-  if file_details.metadata(path, follow: false)?.kind == :link { fail io.error(path, :link) }
-  file = io.open_to_write(path, create: false)
-  file.lock(wait: 0s) catch io.Error { reason: :busy, .. } { fail InUse {} }
-  file
+  (end, report)
 }
 
 // A whole batch after the mark may have been confirmed, so it can't be cut off, even for a moment.
 // But it may also be one whose sync failed. That reads back from memory though it isn't on the
 // disk, and neither another sync nor writing it again would put it there. Only a new file is safe
 // in both cases. It also has two good marks, so that one is left if the other is torn.
-fn replace_with_copy(file: io.File, path: Path, synced: Boundary, end: Boundary) -> io.File {
-  // The file is only replaced by a durable save of one whole copy.
-  claim before io.save_with(to, durable, _) { to == path and durable }
+fn replace_with_copy(folder: LogFolder, log: Log, synced: Boundary, end: Boundary) -> io.File {
+  // The file is only replaced by one whole copy, all of which has been synced.
   claim write_copy.calls.size <= 1
   claim before write_copy(from, mark, upto, _) {
-    from.name == file.name and mark == synced and upto == end
+    from.name == log.file.name and mark == synced and upto == end
   }
 
+  claim before Disk.publish(_, _, _) { write_copy returned _ and io.File.sync returned _ }
+  claim before io.File.sync(_) { write_copy returned _ }
   claim if succeeds {
-    io.save_with returned _ and write_copy returned _ and result.name == path.display()
+    Disk.publish returned :done and write_copy returned _ and result.name == log.file.name
   }
 
-  claim never uses files except [files.read, io.save_with, open_alone]
+  claim never uses files except [files.read, LogFolder.replace_log]
 
-  io.save_with(path, add => write_copy(file, synced, end, add))
-
-  open_alone(path)
+  folder.replace_log(log.file, log.size, add => write_copy(log.file, synced, end, add))
 }
 
 // Passes `add` a log that has the mark `synced`, and the file's batches up to `end`.

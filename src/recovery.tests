@@ -12,7 +12,7 @@ fn report_of(lift_count: Size) -> Report {
 // Recovers a sample log, and checks that the lifts that were passed on are just those that it kept.
 fn recover_log() -> Recovered {
   var seen = List<Lift>()
-  recovered = recover("log", (position, lift) => {
+  recovered = recover(log_folder.lock("."), (position, lift) => {
     seen.push(lift)
     expect position == seen.size
   })
@@ -26,14 +26,14 @@ fn batches_in(log: [u8]) -> [u8] { log[layout.start.offset..] }
 // Checks that the file has just the batches of `expected`, marked, and that a power cut keeps them.
 fn expect_settled(expected: helpers.SampleLog) {
   Disk.restart(0)
-  expect batches_in(io.read("log")) == batches_in(expected.bytes)
-  expect io.read("log")
+  expect batches_in(io.read("lifts.log")) == batches_in(expected.bytes)
+  expect io.read("lifts.log")
     .starts_with(layout.mark_blocks(expected.boundaries[expected.boundaries.size - 1]))
 }
 
 test "a sound log keeps its lifts" {
   log = sample_log([2, 1], marked: 2)
-  io.save("log", log.bytes)
+  io.save("lifts.log", log.bytes)
   expect recover_log().report == report_of(3)
   expect_settled(log)
 }
@@ -41,14 +41,14 @@ test "a sound log keeps its lifts" {
 test "an unfinished tail is dropped" {
   log = sample_log([2, 3], marked: 1)
   torn_size = each(1, layout.header_size, layout.header_size + 5)
-  io.save("log", log.bytes[..log.boundaries[1].offset + torn_size])
+  io.save("lifts.log", log.bytes[..log.boundaries[1].offset + torn_size])
   expect recover_log().report == Report { ..report_of(2), dropped_bytes: torn_size }
   expect_settled(sample_log([2], marked: 1))
 }
 
 test "a whole batch whose mark was lost is kept" {
   log = sample_log([2, 3], marked: 1)
-  io.save("log", log.bytes + [7, 7, 7])
+  io.save("lifts.log", log.bytes + [7, 7, 7])
   expect recover_log().report == Report { ..report_of(5), unmarked_lifts: 3, dropped_bytes: 3 }
   expect_settled(log)
 }
@@ -56,8 +56,8 @@ test "a whole batch whose mark was lost is kept" {
 test "a batch whose sync failed isn't marked until it's really on the disk" {
   log = sample_log([2, 600], marked: 1)
   synced_size = log.boundaries[1].offset
-  io.save("log", log.bytes[..synced_size])
-  file = io.open_to_write("log")
+  io.save("lifts.log", log.bytes[..synced_size])
+  file = io.open_to_write("lifts.log")
   file.add(log.bytes[synced_size..])
   Disk.failing_syncs = 1
   expect file.sync() fails _
@@ -69,7 +69,7 @@ test "a batch whose sync failed isn't marked until it's really on the disk" {
 
 test "an unreadable mark is written again" {
   log = sample_log([2, 1], marked: 2)
-  io.save("log", with_byte_changed(log.bytes, each(Slot.all).offset))
+  io.save("lifts.log", with_byte_changed(log.bytes, each(Slot.all).offset))
   expect recover_log().report is Report { lift_count: 3, has_mended_mark: true, .. }
   expect_settled(log)
 }
@@ -78,9 +78,9 @@ test "a damaged log is reported and left as it is" {
   log = sample_log([2, 1, 1], marked: 2)
   at = log.boundaries[each(0, 1)]
   damaged = with_byte_changed(log.bytes, at.offset)
-  io.save("log", damaged)
+  io.save("lifts.log", damaged)
   expect recover_log() fails Damage(damage) and damage == Damage { at, problem: :bad_header }
-  expect io.read("log") == damaged
+  expect io.read("lifts.log") == damaged
 }
 
 test "any harm to a confirmed batch is reported, whichever marks are harmed with it" {
@@ -95,15 +95,15 @@ test "any harm to a confirmed batch is reported, whichever marks are harmed with
     // With nothing left of the last batch or its mark, nothing shows that it was ever there.
     if spoils_later and not spoils_earlier and damaged.size == log.boundaries[2].offset { continue }
 
-    io.save("log", damaged, durable: false)
+    io.save("lifts.log", damaged, durable: false)
     expect recover_log() fails Damage(_)
-    expect io.read("log") == damaged
+    expect io.read("lifts.log") == damaged
   }
 }
 
 test "a disk error at any step of recovery is made good by the next one" {
   log = sample_log([2, 3], marked: each(1, 2))
-  io.save("log", log.bytes + [7, 7, 7])
+  io.save("lifts.log", log.bytes + [7, 7, 7])
   Fs.failing_changes = [each(0..18)]
   _ = recover_log() catch io.Error(_) {}
   Fs.failing_changes = []
@@ -116,7 +116,7 @@ test "a power cut at any step of recovery loses nothing" {
   log = sample_log([2, 3], marked: each(1, 2))
   has_torn_mark = each(false, true)
   io.save(
-    "log",
+    "lifts.log",
     (if has_torn_mark { with_byte_changed(log.bytes, 0) } else { log.bytes }) + [7, 7, 7],
   )
   Disk.garbles_torn_writes = true
@@ -129,7 +129,7 @@ test "a power cut at any step of recovery loses nothing" {
 }
 
 test "the tests above try every step of recovery" {
-  io.save("log", sample_log([2, 3], marked: 1).bytes + [7, 7, 7])
+  io.save("lifts.log", sample_log([2, 3], marked: 1).bytes + [7, 7, 7])
   changes_before = Disk.changes_tried
   _ = recover_log()
   expect Disk.changes_tried - changes_before < 18
@@ -137,7 +137,7 @@ test "the tests above try every step of recovery" {
 
 test "a copy that takes many reads is faithful" {
   log = sample_log([9000, 9000, 2], marked: 2)
-  io.save("log", log.bytes + [7, 7, 7])
+  io.save("lifts.log", log.bytes + [7, 7, 7])
   expect recover_log().report == Report { ..report_of(18_002), unmarked_lifts: 2, dropped_bytes: 3 }
   expect_settled(log)
 }
@@ -146,33 +146,33 @@ test "a file that has lost its end since it was checked isn't replaced by a shor
   log = sample_log([2, 3], marked: 1)
   shorter =
     log.bytes[..each(100, layout.start.offset, log.boundaries[1].offset, log.bytes.size - 1)]
-  io.save("log", shorter)
+  io.save("lifts.log", shorter)
   expect replace_with_copy(
-    io.open("log"),
-    "log",
+    log_folder.lock("."),
+    Log { file: io.open("lifts.log"), size: shorter.size },
     log.boundaries[1],
     log.boundaries[2],
   ) fails io.Error { reason: :changed, .. }
-  expect io.read("log") == shorter
+  expect io.read("lifts.log") == shorter
+}
+
+test "a disk that can't sync a folder doesn't stop recovery" {
+  Disk.can_sync_folders = false
+  io.save("lifts.log", sample_log([2, 3], marked: each(1, 2)).bytes)
+  expect recover_log().report.lift_count == 5
 }
 
 test "a log that takes the place of the one being recovered isn't overwritten" {
-  io.save("log", sample_log([1, 3], marked: 1).bytes)
+  io.save("lifts.log", sample_log([1, 3], marked: 1).bytes)
   other = sample_log([2], marked: 1).bytes
-  was_refused = {
-    _ = recover("log", (position, _) => if position == 1 {
-      {
-        io.rename("log", "old")
-        io.save("log", other)
-      } catch error {
-        panic("{error}")
-      }
-    })
+  expect recover(log_folder.lock("."), (position, _) => if position == 1 {
+    {
+      io.rename("lifts.log", "old.log")
+      io.save("lifts.log", other)
+    } catch error {
+      panic("{error}")
+    }
+  }) fails log_folder.Moved {}
 
-    false
-  } catch _ {
-    true
-  }
-
-  expect io.read("log") == other and was_refused
+  expect io.read("lifts.log") == other and io.list_names(".") == ["lifts.log", "old.log"]
 }

@@ -15,7 +15,7 @@ TRACED = "/^(p?write.*|f(data)?sync|ftruncate.*|rename.*)$"
 
 # What recovery does to a sound log, and to one that it has to copy.
 RECOVERY = "sync_folder cut sync mark sync mark sync "
-RECOVERY_BY_COPY = f"(write_copy )+sync_copy rename sync_folder {RECOVERY}"
+RECOVERY_BY_COPY = f"(write_copy )+sync_copy rename {RECOVERY}"
 
 
 @dataclass
@@ -237,6 +237,15 @@ def test_a_failed_commit(writers, faults, last_steps, is_cut_off):
     assert later.exit_code == 0 and later.answers == saved[-1:]
 
 
+# The writer goes on with the very handle that the copy was written through.
+def test_a_failed_commit_to_a_copy():
+    earlier = start_log()
+    spoil_the_later_mark()
+    run = append_with_faults(1, FAILED_SYNC, lines=lifts(1, 200))
+    assert run.exit_code == 1 and run.steps().endswith("batch sync! cut sync "), run.steps()
+    assert output_of("read", "site") == earlier + run.answers
+
+
 # Fails each call of this kind in turn, or kills the program at it, until a run has no more of them.
 # Returns the steps of each run.
 def test_an_interrupted_append(call, fault, lift_count=4):
@@ -329,6 +338,7 @@ for writers in (1, 4):
     test_a_failed_commit(writers, [FAILED_SYNC, FAILED_CUT], "batch sync! cut! ", is_cut_off=False)
     test_a_failed_commit(writers, [FAILED_BATCH], "batch! cut sync ", is_cut_off=True)
     test_a_failed_commit(writers, [FAILED_MARK], "batch sync mark! ", is_cut_off=False)
+test_a_failed_commit_to_a_copy()
 
 test_copies_in_one_batch()
 test_copies_in_a_failed_batch([FAILED_SYNC], is_cut_off=True)

@@ -1,0 +1,129 @@
+// A log's folder, as a writer holds it. Locks don't stop another program from moving the folder or
+// the file, and then a path leads to somebody else's log. So changes go through open handles.
+must only panic explicitly
+
+import file_details
+import io
+import system
+
+const file_name: Str = "lifts.log"
+
+pub fn file_in(folder: Path) -> Path { "{folder}/lifts.log" }
+
+pub data InUse {}
+
+pub InUse is Shown {
+  fn text(self) -> LogLine { "another writer has the log open" }
+}
+
+pub data Moved {}
+
+pub Moved is Shown {
+  fn text(self) -> LogLine { "the log was moved or replaced" }
+}
+
+pub type LogFolder { pub readonly path: Path, pub readonly held: io.Folder, lock: io.Lock }
+
+// Keeps other writers out of the folder until the result is dropped.
+pub fn lock(path: Path) -> LogFolder {
+  claim if succeeds {
+    result.path == path and io.Folder.lock(shared: false) returned _
+  }
+
+  claim never uses files except [io.Folder.open_to_edit, io.Folder.lock]
+
+  held = io.Folder.open_to_edit("{path}/")
+  taken = held.lock(wait: 0s) catch io.Error { reason: :busy, .. } { fail InUse {} }
+  LogFolder { path, held, lock: taken }
+}
+
+fn LogFolder.is_in_place(self) -> Bool {
+  io.stat(@path) is some(named) and named.is_same_file(@held.stat() else return false)
+}
+
+// Fails with `Moved` unless the folder and the file still have their names. A log that's copied
+// over this one is in the same file, so only its size gives it away.
+pub fn LogFolder.check(self, file: io.File, size: Size) {
+  claim never uses files except [files.read]
+  claim if succeeds {
+    last file_details.metadata(name, follow: false) returned some(named)
+      and name == file_in(@path)
+      and last file_details.metadata_of returned own
+      and (named.device, named.inode, named.size) == (own.device, own.inode, size)
+  }
+
+  if not @is_in_place() { fail Moved {} }
+  own = file_details.metadata_of(file)
+
+  // This look comes last, to leave the least time before the caller's change.
+  named = file_details.metadata(file_in(@path), follow: false) else fail Moved {}
+  if not named.is_same_file(own) or named.size != size { fail Moved {} }
+}
+
+// Opens the log and locks it, which keeps out a writer that has it in another folder, by a hard
+// link or a move. A symbolic link is refused, since a copy would replace the link and not the log.
+pub fn LogFolder.open_log(self) -> io.File {
+  claim never uses files except [files.read, io.open_to_write, io.File.lock]
+
+  path = file_in(@path)
+  if file_details.metadata(path, follow: false)?.kind == :link { fail io.error(path, :link) }
+  file = io.open_to_write(path, create: false) catch error {
+    if not @is_in_place() { fail Moved {} }
+    fail error
+  }
+
+  if not @is_in_place() { fail Moved {} }
+  file.lock(wait: 0s) catch io.Error { reason: :busy, .. } { fail InUse {} }
+  file
+}
+
+// Puts a new file, which `fill` writes, in the place of `log`, and returns it open and locked. The
+// caller has to sync the folder. `io.save_with` wouldn't do, since it replaces whatever has come to
+// have the name during its long sync.
+pub fn LogFolder.replace_log(
+  self,
+  log: io.File,
+  size: Size,
+  fill: fn(fn([u8]) fails io.Error) fails io.Error,
+) -> io.File {
+  // The new file is locked and synced before it gets the name, and the log is checked after that.
+  claim before Disk.publish(_, _, _) {
+    io.File.lock(shared: false) returned _
+      and io.File.sync returned _
+      and after io.File.sync returned _ { LogFolder.check returned _ }
+  } except [fill]
+
+  claim if succeeds { Disk.publish returned :done and result.name == log.name }
+  claim never uses files except [
+    files.read,
+    fill,
+    Disk.draft,
+    io.File.lock,
+    io.File.add,
+    io.File.sync,
+    Disk.publish,
+    Disk.unlink,
+  ]
+
+  draft = match Disk.draft(@held.handle, file_name, :writable, none) {
+    :ok(handle) => io.File.of(handle, log.name)
+    :failed(reason) => fail log.error(reason)
+  }
+
+  {
+    draft.lock(wait: 0s)
+    fill(piece => draft.add(piece))
+    draft.sync()
+    @check(log, size)
+    match Disk.publish(draft.handle, even_if_canceled: true, stays_open: true) {
+      :done => {}
+      :failed(reason) => fail log.error(reason)
+      else => fail log.error(:other)
+    }
+  } catch error {
+    _ = Disk.unlink(draft.handle)  // If this fails too, the next draft clears it away.
+    fail error
+  }
+
+  draft
+}
