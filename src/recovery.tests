@@ -1,4 +1,5 @@
 import system { FakeDisk }
+import tasks
 import ./helpers { lift_range, sample_log, with_byte_changed }
 import ./history { Damage }
 import ./layout { Slot }
@@ -175,4 +176,17 @@ test "a log that takes the place of the one being recovered isn't overwritten" {
   }) fails log_folder.Moved {}
 
   expect io.read("lifts.log") == other and io.list_names(".") == ["lifts.log", "old.log"]
+}
+
+test "a log of the same size that's copied over the one being recovered isn't changed" {
+  other = sample_log([1, 1, 2], marked: 3).bytes
+  var log = sample_log([1, 3], marked: each(1, 2)).bytes
+  log.grow_to(other.size, 7)
+  io.save("lifts.log", log)
+  _ = tasks.sleep(1s)
+  expect recover(log_folder.lock("."), (position, _) => if position == 1 {
+    io.open_to_write("lifts.log").write_at(0, other) catch error { panic("{error}") }
+  }) fails log_folder.Moved {}
+
+  expect io.read("lifts.log") == other
 }
