@@ -22,6 +22,14 @@ pub Moved is Shown {
   fn text(self) -> LogLine { "the log was moved or replaced" }
 }
 
+// A log's file, and what it should look like. A log that's copied over it is in the same file, so
+// only the size and the time give that away.
+pub data LogFile {
+  file: io.File,
+  size: Size,
+  modified: system.FileTime? = none,  // none once the holder has begun to change the file
+}
+
 pub type LogFolder { pub readonly path: Path, pub readonly held: io.Folder, lock: io.Lock }
 
 // Keeps other writers out of the folder until the result is dropped.
@@ -41,28 +49,30 @@ fn LogFolder.is_in_place(self) -> Bool {
   io.stat(@path) is some(named) and named.is_same_file(@held.stat() else return false)
 }
 
-// Fails with `Moved` unless the folder and the file still have their names. A log that's copied
-// over this one is in the same file, so only its size gives it away.
-pub fn LogFolder.check(self, file: io.File, size: Size) {
+// Fails with `Moved` unless the folder and the file still have their names, and the file looks as
+// it should.
+pub fn LogFolder.check(self, log: LogFile) {
   claim never uses files except [files.read]
   claim if succeeds {
     last file_details.metadata(name, follow: false) returned some(named)
       and name == file_in(@path)
       and last file_details.metadata_of returned own
-      and (named.device, named.inode, named.size) == (own.device, own.inode, size)
+      and (named.device, named.inode, named.size) == (own.device, own.inode, log.size)
+      and (log.modified is none or log.modified == named.modified)
   }
 
   if not @is_in_place() { fail Moved {} }
-  own = file_details.metadata_of(file)
+  own = file_details.metadata_of(log.file)
 
   // This look comes last, to leave the least time before the caller's change.
   named = file_details.metadata(file_in(@path), follow: false) else fail Moved {}
-  if not named.is_same_file(own) or named.size != size { fail Moved {} }
+  if not named.is_same_file(own) or named.size != log.size { fail Moved {} }
+  if log.modified is some(modified) and named.modified != modified { fail Moved {} }
 }
 
 // Opens the log and locks it, which keeps out a writer that has it in another folder, by a hard
 // link or a move. A symbolic link is refused, since a copy would replace the link and not the log.
-pub fn LogFolder.open_log(self) -> io.File {
+pub fn LogFolder.open_log(self) -> LogFile {
   claim never uses files except [files.read, io.open_to_write, io.File.lock]
 
   path = file_in(@path)
@@ -74,7 +84,7 @@ pub fn LogFolder.open_log(self) -> io.File {
 
   if not @is_in_place() { fail Moved {} }
   file.lock(wait: 0s) catch io.Error { reason: :busy, .. } { fail InUse {} }
-  file
+  LogFile { size: file.size(), modified: file.stat().modified, file }
 }
 
 // Puts a new file, which `fill` writes, in the place of `log`, and returns it open and locked. The
@@ -82,8 +92,7 @@ pub fn LogFolder.open_log(self) -> io.File {
 // have the name during its long sync.
 pub fn LogFolder.replace_log(
   self,
-  log: io.File,
-  size: Size,
+  log: LogFile,
   fill: fn(fn([u8]) fails io.Error) fails io.Error,
 ) -> io.File {
   // The new file is locked and synced before it gets the name, and the log is checked after that.
@@ -93,7 +102,7 @@ pub fn LogFolder.replace_log(
       and after io.File.sync returned _ { LogFolder.check returned _ }
   } except [fill]
 
-  claim if succeeds { Disk.publish returned :done and result.name == log.name }
+  claim if succeeds { Disk.publish returned :done and result.name == log.file.name }
   claim never uses files except [
     files.read,
     fill,
@@ -106,19 +115,19 @@ pub fn LogFolder.replace_log(
   ]
 
   draft = match Disk.draft(@held.handle, file_name, :writable, none) {
-    :ok(handle) => io.File.of(handle, log.name)
-    :failed(reason) => fail log.error(reason)
+    :ok(handle) => io.File.of(handle, log.file.name)
+    :failed(reason) => fail log.file.error(reason)
   }
 
   {
     draft.lock(wait: 0s)
     fill(piece => draft.add(piece))
     draft.sync()
-    @check(log, size)
+    @check(log)
     match Disk.publish(draft.handle, even_if_canceled: true, stays_open: true) {
       :done => {}
-      :failed(reason) => fail log.error(reason)
-      else => fail log.error(:other)
+      :failed(reason) => fail log.file.error(reason)
+      else => fail log.file.error(:other)
     }
   } catch error {
     _ = Disk.unlink(draft.handle)  // If this fails too, the next draft clears it away.

@@ -8,7 +8,7 @@ import ./file_spec { is_whole, mark_in }
 import ./history { Position }
 import ./layout { Boundary }
 import ./lifts { Lift }
-import ./log_folder { LogFolder }
+import ./log_folder { LogFile, LogFolder }
 
 pub data Report {
   lift_count: Size,       // the lifts that the log now has
@@ -66,9 +66,6 @@ spec fn covers_a_lost_mark(name: Str, size: Int) -> Bool {
   }
 }
 
-// The file that's being recovered, and the size that recovery found or left it at.
-data Log { file: io.File, size: Size }
-
 // If this finds `Damage`, it has changed nothing. If it succeeds, it has passed just the lifts that
 // it kept to `visit`, in order. It fails with `Moved` if the log is moved or replaced meanwhile.
 pub fn recover(folder: LogFolder, visit: fn(Position, Lift)) -> Recovered {
@@ -84,18 +81,17 @@ pub fn recover(folder: LogFolder, visit: fn(Position, Lift)) -> Recovered {
 
   claim never uses files except [files.read, LogFolder.open_log, mend]
 
-  file = folder.open_log()
-  var log = Log { size: file.size(), file }
+  var log = folder.open_log()
   (end, report) = mend(folder, edit log, visit) catch error {
     // Otherwise the log that took this one's place would be blamed, and might be rebuilt.
-    folder.check(log.file, log.size) catch io.Error(_) {}
+    folder.check(log) catch io.Error(_) {}
     fail error
   }
 
   Recovered { file: take log.file, end, report }
 }
 
-fn mend(folder: LogFolder, edit log: Log, visit: fn(Position, Lift)) -> (Boundary, Report) {
+fn mend(folder: LogFolder, edit log: LogFile, visit: fn(Position, Lift)) -> (Boundary, Report) {
   // The harm: it never goes on to cut, mark or report a log without seeing that it's still there.
   claim before io.File.resize(_, _) { is_freshly_checked() }
   claim before io.File.write_at(_, _, _) { is_freshly_checked() }
@@ -205,7 +201,7 @@ fn mend(folder: LogFolder, edit log: Log, visit: fn(Position, Lift)) -> (Boundar
   }
 
   if end != marks.synced or marks.has_unreadable {
-    log = Log { file: replace_with_copy(folder, log, marks.synced, end), size: end.offset }
+    log = LogFile { file: replace_with_copy(folder, log, marks.synced, end), size: end.offset }
 
     // The system may have forgotten unsynced bytes while they were copied, so look again. Only now
     // is it known which lifts after the mark are kept.
@@ -217,7 +213,8 @@ fn mend(folder: LogFolder, edit log: Log, visit: fn(Position, Lift)) -> (Boundar
   // An earlier run may have been killed after it made the file, and before it synced the name.
   folder.held.sync()
 
-  folder.check(log.file, log.size)
+  folder.check(log)
+  log.modified = none
   log.file.resize(end.offset)
   log.size = end.offset
   log.file.sync()
@@ -226,12 +223,12 @@ fn mend(folder: LogFolder, edit log: Log, visit: fn(Position, Lift)) -> (Boundar
   // before the other is touched.
   proof layout.a_mark_reads_back(end)
   for slot in [marks.spare, marks.spare.other()] {
-    folder.check(log.file, log.size)
+    folder.check(log)
     log.file.write_at(slot.offset, layout.encode_mark(end))
     log.file.sync()
   }
 
-  folder.check(log.file, log.size)
+  folder.check(log)
   report = Report {
     lift_count: end.lift_count,
     unmarked_lifts: end.lift_count - marks.synced.lift_count,
@@ -247,7 +244,7 @@ fn mend(folder: LogFolder, edit log: Log, visit: fn(Position, Lift)) -> (Boundar
 // But it may also be one whose sync failed. That reads back from memory though it isn't on the
 // disk, and neither another sync nor writing it again would put it there. Only a new file is safe
 // in both cases. It also has two good marks, so that one is left if the other is torn.
-fn replace_with_copy(folder: LogFolder, log: Log, synced: Boundary, end: Boundary) -> io.File {
+fn replace_with_copy(folder: LogFolder, log: LogFile, synced: Boundary, end: Boundary) -> io.File {
   // The file is only replaced by one whole copy, all of which has been synced.
   claim write_copy.calls.size <= 1
   claim before write_copy(from, mark, upto, _) {
@@ -262,7 +259,7 @@ fn replace_with_copy(folder: LogFolder, log: Log, synced: Boundary, end: Boundar
 
   claim never uses files except [files.read, LogFolder.replace_log]
 
-  folder.replace_log(log.file, log.size, add => write_copy(log.file, synced, end, add))
+  folder.replace_log(log, add => write_copy(log.file, synced, end, add))
 }
 
 // Passes `add` a log that has the mark `synced`, and the file's batches up to `end`.

@@ -150,7 +150,7 @@ test "a file that has lost its end since it was checked isn't replaced by a shor
   io.save("lifts.log", shorter)
   expect replace_with_copy(
     log_folder.lock("."),
-    Log { file: io.open("lifts.log"), size: shorter.size },
+    LogFile { file: io.open("lifts.log"), size: shorter.size },
     log.boundaries[1],
     log.boundaries[2],
   ) fails io.Error { reason: :changed, .. }
