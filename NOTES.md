@@ -1,10 +1,7 @@
 # Notes
 
 ## Open questions about the spec
-- Should `gaps --since` call a number missing if its lift is in the log, but timed before TIME? That
-  can happen when a console's clock is set back: #1 at 08:00, #2 at 05:00 and #3 at 09:00, since
-  06:00. The ticket leaves earlier lifts out of the report, which could mean that 2 is listed. But
-  that would break rule 13, and send a supervisor after a lift that's saved. So 2 isn't listed.
+None.
 
 ## Rules that must always hold
 1. I'm never told that my lift is saved until it has been synced to the disk.
