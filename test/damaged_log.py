@@ -1,8 +1,15 @@
 #!/usr/bin/env python3
-# Takes a damaged log through README.md's steps, on the built program.
+# Takes damaged logs through the steps after damage, just as README.md prints them.
 import os
 import pathlib
+import re
 import subprocess
+import tempfile
+
+TOP = os.getcwd()
+README = (pathlib.Path(__file__).resolve().parent.parent / "README.md").read_text(encoding="utf-8")
+STEPS = re.search(r"^### After damage\n.*?\n\n((?:    [^\n]*\n)+)", README, re.M | re.S)[1]
+LOG = pathlib.Path("site/lifts.log")
 
 
 def shell(commands, lines=()):
@@ -18,28 +25,57 @@ def with_positions(lines):
     return [b"%d,%s" % pair for pair in enumerate(lines, start=1)]
 
 
-# The first name begins with a byte-order mark, which the input's first line would lose.
-intact = [b"\xef\xbb\xbf" + lift(1), lift(2), b"Crawler,800,2027-01-06T08:31:00.000Z\n", lift(1)]
-log = pathlib.Path("site/lifts.log")
-assert shell('"$PROGRAM" append site -w 1', [b"\n", *intact]) == (0, with_positions(intact), b"")
-intact_size = log.stat().st_size
-assert shell('"$PROGRAM" append site -w 1', [lift(4), lift(3)])[0] == 0
+def enter_new_folder():
+    os.chdir(tempfile.mkdtemp(dir=TOP))
+    os.mkdir("tmp")
+    os.symlink(os.environ["PROGRAM"], "tmp/main")
 
-damaged = bytearray(log.read_bytes())
-damaged[intact_size + 30] ^= 1
-log.write_bytes(damaged)
-assert shell('"$PROGRAM" append site', [lift(1)])[:2] == (3, [])
-assert shell('"$PROGRAM" gaps site')[:2] == (3, [])
 
-exit_code, copied, errors = shell("""
-    mv site site.damaged
-    (echo; "$PROGRAM" read site.damaged | cut -d, -f2-) | "$PROGRAM" append site --writers 1
-""")
-assert (exit_code, copied) == (0, with_positions(intact)) and b"damaged after position 4" in errors
+# Sends the lifts, a batch for each, and damages the first of `lost`. Returns the file's bytes.
+def send_and_damage(intact, lost):
+    assert shell("tmp/main append site -w 1", intact)[0] == 0
+    intact_size = LOG.stat().st_size
+    assert shell("tmp/main append site -w 1", lost)[0] == 0
+    damaged = bytearray(LOG.read_bytes())
+    damaged[intact_size + 30] ^= 1
+    LOG.write_bytes(damaged)
+    return damaged
 
-saved = with_positions([*intact, lift(3), lift(4)])
-answers = shell('"$PROGRAM" append site -w 1', [lift(1), lift(2), lift(3), lift(4)])
-assert answers == (0, [saved[3], saved[1], saved[4], saved[5]], b"liftlog: repeats: 2\n")
-assert shell('"$PROGRAM" read site') == (0, saved, b"")
-assert shell('"$PROGRAM" gaps site') == (0, [b"Tower 1,1,4,\n", b"\xef\xbb\xbfTower 1,1,1,\n"], b"")
-assert pathlib.Path("site.damaged/lifts.log").read_bytes() == damaged
+
+def kept_logs():
+    return [path.read_bytes() for path in sorted(pathlib.Path().glob("site.damaged*/lifts.log"))]
+
+
+def test_rebuilding_and_sending_again():
+    enter_new_folder()
+
+    # The first name begins with a byte-order mark, which the input's first line would lose.
+    intact = [b"\xef\xbb\xbf" + lift(1), lift(2), b"Crawler,800,2027-01-06T08:31:00.000Z\n", lift(1)]
+    damaged = send_and_damage([b"\n", *intact], [lift(4), lift(3)])
+    assert shell("tmp/main append site", [lift(1)])[:2] == (3, [])
+    assert shell("tmp/main gaps site")[:2] == (3, [])
+
+    exit_code, copied, errors = shell(STEPS)
+    assert (exit_code, copied) == (0, with_positions(intact)) and b"damaged after position 4" in errors
+
+    saved = with_positions([*intact, lift(3), lift(4)])
+    answers = shell("tmp/main append site -w 1", [lift(1), lift(2), lift(3), lift(4)])
+    assert answers == (0, [saved[3], saved[1], saved[4], saved[5]], b"liftlog: repeats: 2\n")
+    assert shell("tmp/main read site") == (0, saved, b"")
+    assert shell("tmp/main gaps site") == (0, [b"Tower 1,1,4,\n", b"\xef\xbb\xbfTower 1,1,1,\n"], b"")
+    assert kept_logs() == [damaged]
+
+
+def test_rebuilding_again_and_again():
+    enter_new_folder()
+    intact, damaged = [], []
+    for number in (10, 20, 30):
+        intact += [lift(number), lift(number + 1)]
+        damaged.append(send_and_damage(intact[-2:], [lift(number + 2)]))
+        assert shell(STEPS)[0] == 0
+        assert shell("tmp/main read site") == (0, with_positions(intact), b"")
+        assert kept_logs() == damaged
+
+
+test_rebuilding_and_sending_again()
+test_rebuilding_again_and_again()
