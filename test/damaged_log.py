@@ -3,6 +3,7 @@
 import os
 import pathlib
 import re
+import shutil
 import subprocess
 import tempfile
 
@@ -77,5 +78,71 @@ def test_rebuilding_again_and_again():
         assert kept_logs() == damaged
 
 
+def every_file():
+    return {path: path.read_bytes() for path in pathlib.Path().glob("site*/**/*") if path.is_file()}
+
+
+# Leaves a damaged log beside some earlier folders, and returns the lifts before its damage.
+def start_among_earlier_folders():
+    enter_new_folder()
+    for number, name in enumerate(["site.damaged", "site.damaged.1", "site.damaged.3"]):
+        send_and_damage([lift(number)], [lift(9)])
+        os.rename("site", name)
+    intact = [lift(10), lift(11)]
+    send_and_damage(intact, [lift(12)])
+    return intact
+
+
+# Has one call of a program exit with this code and do nothing. The other calls go through.
+def sabotage(program, call, exit_code):
+    real = os.environ["PROGRAM"] if program == "main" else shutil.which(program)
+    stand_in = pathlib.Path("tmp", program)
+    stand_in.unlink(missing_ok=True)
+    stand_in.write_text(f"""#!/bin/sh
+        echo >> tmp/calls
+        [ $(wc -l < tmp/calls) = {call} ] && exit {exit_code}
+        exec '{real}' "$@"
+    """)
+    stand_in.chmod(0o755)
+
+
+# Returns whether the steps made that many calls of the program.
+def test_a_failing_step(program, call, exit_code):
+    intact = start_among_earlier_folders()
+    earlier = every_file()
+    damaged = earlier.pop(LOG)
+    sabotage(program, call, exit_code)
+    steps_exit_code, _, errors = shell(f'PATH="$PWD/tmp:$PATH"\n{STEPS}')
+    calls = pathlib.Path("tmp/calls")
+    has_failed = calls.exists() and calls.stat().st_size >= call
+    assert (steps_exit_code != 0) == has_failed and errors, (program, call, steps_exit_code)
+
+    # Nothing is lost, and no log that lacks an intact lift is left for the consoles to add to.
+    assert earlier.items() <= every_file().items() and damaged in every_file().values()
+    if not has_failed or (LOG.exists() and LOG.read_bytes() != damaged):
+        assert shell('"$PROGRAM" read site') == (0, with_positions(intact), b"")
+    return has_failed
+
+
+def test_a_log_that_is_not_damaged(change, read_exit_code):
+    start_among_earlier_folders()
+    assert shell(f"rm -r site && tmp/main append site && {change}", [lift(20)])[0] == 0
+    assert shell("tmp/main read site")[0] == read_exit_code
+    before = every_file()
+    exit_code, _, errors = shell(STEPS)
+    assert exit_code != 0 and errors and every_file() == before
+
+
 test_rebuilding_and_sending_again()
 test_rebuilding_again_and_again()
+
+for program in ["main", *filter(shutil.which, sorted(set(re.findall(r"[a-z]+", STEPS))))]:
+    for exit_code in (1, 2, 101):
+        call = 1
+        while test_a_failing_step(program, call, exit_code):
+            call += 1
+
+test_a_log_that_is_not_damaged("true", 0)
+test_a_log_that_is_not_damaged("rm -r site", 2)
+test_a_log_that_is_not_damaged("rm site/lifts.log", 2)
+test_a_log_that_is_not_damaged("printf torn >> site/lifts.log", 4)
