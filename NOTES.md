@@ -29,6 +29,8 @@ None.
     those that `read` shows, unless the log is damaged.
 15. With a TIME before all of my lifts, I get the same report as without the option.
 16. Recovering one log never changes another, short of the instants that README.md gives.
+17. The steps after damage rebuild from the log that was just damaged, or stop with an error. They
+    leave every earlier damaged folder as it is.
 
 ## Other rules that a user would notice
 - A load is a weight in whole kilograms.
