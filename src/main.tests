@@ -100,6 +100,20 @@ test "damage is reported after the lifts before it, and nothing is added" {
   })
 }
 
+test "read shows the lifts before damage that lies after the mark" {
+  log = sample_log([1, 1, 1, 1], marked: 1)
+  offset = log.boundaries[2].offset
+  stderr =
+    "liftlog: the log is damaged after position 2 (byte {offset}): a batch's lifts are corrupt\n"
+  with_tool(() => {
+    write_file(log_path, with_byte_changed(log.bytes, offset + 30))
+    expect run_command("recover site") == CommandResult { exit_code: 3, stderr }
+    expect run_command("read site")
+      == CommandResult { exit_code: 3, stdout: numbered(1, 2), stderr }
+    expect run_command("gaps site") == CommandResult { exit_code: 3, stderr }
+  })
+}
+
 test "a corrupt header after the mark doesn't get the batches behind it dropped" {
   log = sample_log([2, 1, 3], marked: 1)
   offset = log.boundaries[1].offset
