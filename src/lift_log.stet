@@ -5,7 +5,7 @@ must only panic explicitly
 import file_details
 import io
 import system
-import ./file_spec { is_whole, mark_in }
+import ./file_spec { batch_at, is_followed, is_whole, mark_in }
 import ./history { Position }
 import ./layout { Boundary, Slot }
 import ./lifts { Lift }
@@ -309,6 +309,20 @@ pub fn read(folder: Path, visit: fn(Position, Lift)) -> Remainder {
   }
 
   claim if succeeds { history.read_confirmed returned _ }
+
+  // The harm: with no sign of a writer, it never passes a log whose whole batches stop at a broken
+  // one that has another behind it, wherever the mark is.
+  claim every contents: List<u8> {
+    every end: Boundary {
+      if succeeds
+          and not writer_sign.is_up returned true
+          and io.holds(file_in(folder).display(), contents)
+          and is_whole(contents, layout.start, end)
+          and batch_at(contents, end) is none {
+        not is_followed(contents, end)
+      }
+    }
+  }
 
   // Nothing remains just when the file ends at the mark. Other bytes are work in progress just when
   // both marks can be read and a writer's sign was seen.
