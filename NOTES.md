@@ -31,6 +31,8 @@ None.
 16. Recovering one log never changes another, short of the instants that README.md gives.
 17. The steps after damage rebuild from the log that was just damaged, or stop with an error. They
     leave every earlier damaged folder as it is.
+18. With no writer at work, `read` reports damage just when `recover` would, at the same place, and
+    shows me every lift before it. It never calls a sound log damaged, whatever a writer does.
 
 ## Other rules that a user would notice
 - A load is a weight in whole kilograms.
@@ -74,8 +76,9 @@ None.
   torn batch's lifts happen to spell. With no such sign, all from the broken batch on is dropped.
 - If one mark can't be read, a broken batch just after the other is damage, even if it's the last.
   It may have been only an unfinished tail, but nothing shows which of the marks was the later.
-- `read` prints the lifts before any damage, and none after it. `gaps` then prints no cranes. Where
-  `read` exits with 4, `gaps` does too, after it has printed the cranes for the lifts that are shown.
+- `read` prints the lifts before any damage, marked or not, and none after it. `gaps` then prints no
+  cranes. Where `read` exits with 4, `gaps` does too, after it has printed the cranes for the lifts
+  that are shown.
 - The TIME of `--since` is read as a lift's is: spaces around it, and digits past the microsecond,
   are dropped. If the option is given twice, only the last is read, as with `--writers`.
 - A damaged log is never repaired, and takes no more lifts. What `read` shows goes into a new log.

@@ -55,6 +55,13 @@ pub fn read_marks(file: io.File) -> Marks {
     }
   }
 
+  // A tie always goes the same way, so a file that holds still gives the same answer again.
+  claim every contents: List<u8> {
+    if succeeds and io.holds(file.name, contents) and result.spare is :first {
+      mark_in(contents, :first)?.offset != result.synced.offset
+    }
+  }
+
   // One good mark is enough.
   claim every contents: List<u8> {
     if fails Damage and io.holds(file.name, contents) {
@@ -224,6 +231,25 @@ pub fn read_confirmed(file: io.File, synced: Boundary, visit: fn(Position, Lift)
 
 // A claim can name this function's calls, but not a callback's, so always call `visit` through it.
 fn pass_on(position: Position, lift: Lift, visit: fn(Position, Lift)) { visit(position, lift) }
+
+// Decides whether what follows the mark is `Damage`, for recovery and readers alike. Otherwise it
+// returns the end of the whole batches there. Either way, their lifts are passed to `visit`.
+pub fn check_after_mark(
+  file: io.File,
+  marks: Marks,
+  bytes_after_mark: Size,
+  visit: fn(Position, Lift),
+) -> Boundary {
+  end = end_of_whole_batches(file, marks.synced, visit)
+
+  // A batch is synced before its mark is written, so no crash tears both. If the mark that can't be
+  // read was the later one, this batch was confirmed.
+  if marks.has_unreadable and end == marks.synced and bytes_after_mark > 0 {
+    fail Damage { at: end, problem: :batch_and_mark }
+  }
+
+  end
+}
 
 // Returns the end of the last whole batch after the mark `synced`, or `synced` if there's none.
 // Such a batch may have been confirmed, since a power cut can lose the newest mark. Their lifts are

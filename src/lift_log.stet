@@ -296,8 +296,8 @@ pub type Remainder =
   | work_in_progress          // A writer's, and not yet confirmed when the reading began.
   | maybe_lifts(bytes: Size)  // It takes recovery to tell whether they were confirmed.
 
-// Passes each lift up to the mark to `visit`, in order. It changes nothing and takes no lock, since
-// what a mark covers is never written again.
+// Passes each lift up to the mark to `visit`, in order. If recovery would find `Damage`, it passes
+// on the lifts before that and fails in the same way. It changes nothing and takes no lock.
 pub fn read(folder: Path, visit: fn(Position, Lift)) -> Remainder {
   claim never uses files except [files.read]
   claim history.read_confirmed.calls.size <= 1
@@ -316,6 +316,7 @@ pub fn read(folder: Path, visit: fn(Position, Lift)) -> Remainder {
     every end: Boundary {
       if succeeds
           and not writer_sign.is_up returned true
+          and not history.check_after_mark failed io.Error(_)
           and io.holds(file_in(folder).display(), contents)
           and is_whole(contents, layout.start, end)
           and batch_at(contents, end) is none {
@@ -356,7 +357,7 @@ pub fn read(folder: Path, visit: fn(Position, Lift)) -> Remainder {
 
   // This comes first, since a writer may add a batch and leave while the lifts are being read.
   has_writer = writer_sign.is_up(file)
-  marks = history.read_marks(file)
+  marks = read_live_marks(file)
   unshown = history.read_confirmed(file, marks.synced, visit)
   prove every contents: List<u8> {
     every end: Boundary {
@@ -369,5 +370,51 @@ pub fn read(folder: Path, visit: fn(Position, Lift)) -> Remainder {
   }
 
   if unshown == 0 { return :nothing }
-  if has_writer and not marks.has_unreadable { :work_in_progress } else { :maybe_lifts(unshown) }
+  if has_writer and not marks.has_unreadable { return :work_in_progress }
+
+  // Lifts after the mark are only shown if the log is damaged, so that takes a second pass.
+  if not has_writer and has_lasting_damage(file, marks, unshown) {
+    _ = history.check_after_mark(file, marks, unshown, visit)
+  }
+
+  prove every contents: List<u8> {
+    every end: Boundary {
+      every found: Boundary {
+        if io.holds(file.name, contents)
+            and is_whole(contents, marks.synced, found)
+            and batch_at(contents, found) is none
+            and is_whole(contents, layout.start, end)
+            and batch_at(contents, end) is none {
+          end == found
+        }
+      }
+    }
+  } by {
+    file_spec.whole_runs_join(contents, layout.start, marks.synced, found)
+    file_spec.the_longest_run_has_every_batch(contents, layout.start, end, found)
+    file_spec.the_longest_run_has_every_batch(contents, layout.start, found, end)
+  }
+
+  :maybe_lifts(unshown)
+}
+
+// A mark that's being written may seem unreadable, and a writer can get from one to the other
+// between the two reads.
+fn read_live_marks(file: io.File) -> history.Marks {
+  history.read_marks(file) catch history.Damage(_) { history.read_marks(file) }
+}
+
+// A writer that starts meanwhile may cut the tail and add batches, and a mix of the old bytes and
+// the new can look like damage. But no writer changes a log that's really damaged.
+fn has_lasting_damage(file: io.File, marks: history.Marks, unshown: Size) -> Bool {
+  _ = history.check_after_mark(file, marks, unshown, (_, _) => {}) catch error {
+    match error {
+      history.Damage(_) =>
+        return file.size() == marks.synced.offset + unshown and read_live_marks(file) == marks
+      io.Error { reason: :busy, .. } => return false  // The file was cut as it was being read.
+      else => fail error
+    }
+  }
+
+  false
 }

@@ -302,6 +302,13 @@ test "a writer that comes or goes during a read doesn't change what it reports" 
   expect writer is not none and remainder() == :nothing
 }
 
+test "marks that only seem unreadable, as they may while they're written, aren't damage" {
+  new_log().close()
+  add_torn_tail()
+  for _ in 0..each(1, 2, 3) { Disk.read_at.answer_next(:ok(0)) }
+  expect remainder() == :maybe_lifts(3)
+}
+
 test "a writer that has another file doesn't vouch for the one that took its place" {
   log = new_log()
   io.rename(file_in("site"), "site/old.log")

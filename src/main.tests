@@ -285,6 +285,9 @@ test "whatever became of the marks, read exits with 0 just when it has shown all
     expect read_file_bytes(log_path) == bytes
     if readable.is_empty() {
       expect shown.exit_code == 3
+    } else if readable == [6] and bytes.size > log.bytes.size {
+      // The mark that can't be read may have covered the stray byte.
+      expect shown.exit_code == 3 and shown.stderr == run_command("recover site").stderr
     } else if shown.stdout == numbered(1, 6) and bytes.size == log.bytes.size {
       expect shown.exit_code == 0 and shown.stderr == ""
     } else {

@@ -182,7 +182,7 @@ fn mend(folder: LogFolder, edit log: LogFile, visit: fn(Position, Lift)) -> (Bou
   marks = history.read_marks(log.file)
   bytes_after_mark = history.read_confirmed(log.file, marks.synced, visit)
 
-  var end = history.end_of_whole_batches(log.file, marks.synced, (_, _) => {})
+  var end = history.check_after_mark(log.file, marks, bytes_after_mark, (_, _) => {})
   prove every contents: List<u8> {
     every other: Boundary {
       if io.holds(log.file.name, contents) and is_whole(contents, layout.start, other) {
@@ -192,12 +192,6 @@ fn mend(folder: LogFolder, edit log: LogFile, visit: fn(Position, Lift)) -> (Bou
   } by {
     file_spec.whole_runs_join(contents, layout.start, marks.synced, end)
     file_spec.the_longest_run_has_every_batch(contents, layout.start, other, end)
-  }
-
-  // A batch is synced before its mark is written, so no crash tears both. If the mark that can't be
-  // read was the later one, this batch was confirmed.
-  if marks.has_unreadable and end == marks.synced and bytes_after_mark > 0 {
-    fail history.Damage { at: end, problem: :batch_and_mark }
   }
 
   if end != marks.synced or marks.has_unreadable {
