@@ -789,3 +789,88 @@ test "--since needs a time, and only gaps takes it" {
     }
   })
 }
+
+fn send_byte_order_marks() {
+  twice = "\u{feff}A,#2,5,2027-01-06T08:30:00Z\n".repeat(2)
+  expect run_command("append site -w 1", input: twice) == CommandResult {
+    stdout: "1,A,#2,5,2027-01-06T08:30:00.000Z\n".repeat(2),
+    stderr: "liftlog: repeats: 1\n",
+  }
+
+  input = """
+    A,#1,700,2027-01-06T08:20:00Z
+    \u{feff}A,#3,900,2027-01-06T08:40:00Z
+    \u{feff}
+     \u{feff} \u{feff}
+    \u{feff}\u{feff} \u{feff}A,#5,450,2027-01-06T08:50:00Z
+     \u{feff}Crawler,800,2027-01-06T08:51:00Z
+
+    """
+  stdout = """
+    2,A,#1,700,2027-01-06T08:20:00.000Z
+    3,A,#3,900,2027-01-06T08:40:00.000Z
+    4,A,#5,450,2027-01-06T08:50:00.000Z
+    5,Crawler,800,2027-01-06T08:51:00.000Z
+
+    """
+  expect run_command("append site -w 1", input) == CommandResult { stdout }
+}
+
+fn send_byte_order_marks_with_mistakes() {
+  conflicting = """
+    \u{feff}\u{feff}A,#6,300,2027-01-06T08:55:00Z
+    \u{feff}A,#3,950,2027-01-06T08:40:00Z
+
+    """
+  expect run_command("append site -w 1", input: conflicting) == CommandResult {
+    exit_code: 1,
+    stdout: "6,A,#6,300,2027-01-06T08:55:00.000Z\n",
+    stderr: "liftlog: line 2: not saved: conflicts with position 3\n"
+      + "liftlog: lines not confirmed: 1\n",
+  }
+
+  input = """
+    A\u{feff}B,#1,5,2027-01-06T08:56:00Z
+    \u{feff},#1,5,2027-01-06T08:57:00Z
+    A,#7,\u{feff}5,2027-01-06T08:58:00Z
+
+    """
+  stdout = "7,A\u{feff}B,#1,5,2027-01-06T08:56:00.000Z\n"
+  stderr = """
+    liftlog: line 2: not saved: the crane's name is empty or has a control character
+    liftlog: line 3: not saved: the load isn't a whole number of kilograms
+    liftlog: lines not confirmed: 2
+
+    """
+  expect run_command("append site -w 1", input) == CommandResult { exit_code: 1, stdout, stderr }
+}
+
+test "byte-order marks are dropped from the start of each line, and nowhere else" {
+  stdout = """
+    1,A,#2,5,2027-01-06T08:30:00.000Z
+    2,A,#1,700,2027-01-06T08:20:00.000Z
+    3,A,#3,900,2027-01-06T08:40:00.000Z
+    4,A,#5,450,2027-01-06T08:50:00.000Z
+    5,Crawler,800,2027-01-06T08:51:00.000Z
+    6,A,#6,300,2027-01-06T08:55:00.000Z
+    7,A\u{feff}B,#1,5,2027-01-06T08:56:00.000Z
+
+    """
+  with_tool(() => {
+    send_byte_order_marks()
+    send_byte_order_marks_with_mistakes()
+    expect run_command("gaps site") == CommandResult { stdout: "A,1,6,4\nA\u{feff}B,1,1,\n" }
+    expect run_command("read site") == CommandResult { stdout }
+    expect run_command("recover site") == CommandResult { stdout: "lifts in the log: 7\n" }
+  })
+}
+
+test "a name that was saved with a byte-order mark reads as it was saved" {
+  lift = lifts.Lift { ..numbered_lift(1), crane: "\u{feff}A" }
+  with_tool(() => {
+    write_file(log_path, layout.empty_log() + layout.encode_batch(0, [lift]))
+    expect run_command("recover site").stdout == "lifts in the log: 1\n"
+    expect run_command("read site").stdout == "1,\u{feff}A,#1,1,2027-01-15T08:00:00.000Z\n"
+    expect run_command("gaps site").stdout == "\u{feff}A,1,1,\n"
+  })
+}
