@@ -874,3 +874,33 @@ test "a name that was saved with a byte-order mark reads as it was saved" {
     expect run_command("gaps site").stdout == "\u{feff}A,1,1,\n"
   })
 }
+
+// What may come before or after a line's fields, and can't be seen.
+table Unseen       | bytes: Str {
+  byte_order_mark  | "\u{feff}"
+  space            | " "
+  tab              | "\t"
+  carriage_return  | "\r"
+  no_break_space   | "\u{a0}"
+  zero_width_space | "\u{200b}"
+}
+
+fn spell(unseen: [Unseen]) -> Text { unseen.map(piece => piece.bytes).join("") }
+
+test "a line means the same wherever it comes in the input" (
+  before: List<Unseen>,
+  after: List<Unseen>,
+) {
+  fields = each("", ",#1,5,2027-01-06T08:30:00Z", "A,#1,5,2027-01-06T08:30:00Z")
+  line = "{spell(before)}{each(Unseen.all).bytes}{fields}{spell(after)}"
+  with_tool(() => {
+    alone = run_command("append alone", input: line)
+    twice = run_command("append twice -w 1", input: "{line}\n{line}\n")
+    expect (twice.exit_code, twice.stdout) == (alone.exit_code, alone.stdout.repeat(2))
+    expect run_command("read twice").stdout == alone.stdout
+
+    // So does the line that `read` shows for it, which is what a rebuilt log is made from.
+    shown = alone.stdout.trim_prefix("1,")
+    expect run_command("append rebuilt", input: shown) == CommandResult { stdout: alone.stdout }
+  })
+}
