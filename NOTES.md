@@ -33,6 +33,7 @@ None.
     leave every earlier damaged folder as it is.
 18. With no writer at work, `read` reports damage just when `recover` would, at the same place, and
     shows me every lift before it. It never calls a sound log damaged, whatever a writer does.
+19. A line means the same lift wherever it comes in my input.
 
 ## Other rules that a user would notice
 - A load is a weight in whole kilograms.
@@ -40,6 +41,8 @@ None.
   in RFC 3339 with a zone. It's kept to the microsecond, shown in UTC, and needn't be in order.
   A zone needs its minutes, as in +05:00 or +0500, so that a line that was cut short is refused.
 - Blank lines are skipped, and spaces around a field are dropped. A bad line doesn't stop the others.
+- The spaces that are dropped, around a field or among a line's first byte-order marks, are ASCII's,
+  tabs included. A byte-order mark after anything else is part of its field.
 - With several writers, positions needn't follow the order of the input.
 - A lift without a number is saved each time that it's sent. One whose caller heard nothing, because
   of a crash, may be in the log, so look before you send it again.

@@ -44,9 +44,10 @@ pub fn append_all(edit log: LiftLog, take input: io.Reader, writers: WriterCount
 // lines that were already read would get no answer.
 fn read_jobs(edit input: io.Reader, start: fn(take Job) -> Bool) -> io.Error? {
   var line_number = 0
-  while (input.read_line() catch error { return error }) is some(line) {
+  while (input.read_line() catch error { return error }) is some(raw_line) {
     line_number += 1
-    if line.trim().is_empty() { continue }
+    line = lifts.trim_line_start(raw_line)
+    if line.is_empty() { continue }
     lift = Lift.parse(line) catch invalid {
       report_unconfirmed(line_number, "not saved: {invalid.message}")
       continue

@@ -37,6 +37,14 @@ fn parse_number(field: Str) -> u64 {
   digits.to_u64() else fail InvalidLift.bad_number
 }
 
+// Drops the byte-order marks and spaces at the start of a line. Spreadsheets begin each file with
+// such a mark, so in files that were joined, any line may have some.
+pub fn trim_line_start(line: [u8]) -> [u8] {
+  var rest = line.trim_start()
+  while rest.strip_prefix("\u{feff}") is some(after) { rest = after.trim_start() }
+  rest
+}
+
 // Reads a line such as "Tower 1,2500,2027-01-06T08:30:00Z", which may have a number such as "#42"
 // as its second field.
 pub fn Lift.parse(line: [u8]) -> Lift {

@@ -8,6 +8,12 @@ test "a lift is shown in UTC, without the spaces around its fields" {
     == "Kran Süd,0,2027-01-06T08:30:00.000Z"
 }
 
+test "any number of byte-order marks and spaces is dropped from a line's start" {
+  start = each("", "\u{feff}", " \t\u{feff}\r").repeat(each(1, 100_000))
+  rest = each("", "A \u{feff}", "\u{fefe}A")
+  expect trim_line_start("{start}{rest}") == rest.bytes
+}
+
 test "a time is kept to the microsecond, however early or late it is" {
   at = each(
     "2027-01-06T08:30:00.123456",

@@ -4,6 +4,7 @@ import os
 import pathlib
 import re
 import shutil
+import struct
 import subprocess
 import tempfile
 
@@ -11,6 +12,7 @@ TOP = os.getcwd()
 README = (pathlib.Path(__file__).resolve().parent.parent / "README.md").read_text(encoding="utf-8")
 STEPS = re.search(r"^### After damage\n.*?\n\n((?:    [^\n]*\n)+)", README, re.M | re.S)[1]
 LOG = pathlib.Path("site/lifts.log")
+BYTE_ORDER_MARK = b"\xef\xbb\xbf"
 
 
 def shell(commands, lines=()):
@@ -49,10 +51,8 @@ def kept_logs():
 
 def test_rebuilding_and_sending_again():
     enter_new_folder()
-
-    # The first name begins with a byte-order mark, which the input's first line would lose.
-    intact = [b"\xef\xbb\xbf" + lift(1), lift(2), b"Crawler,800,2027-01-06T08:31:00.000Z\n", lift(1)]
-    damaged = send_and_damage([b"\n", *intact], [lift(4), lift(3)])
+    intact = [b"Old " + lift(1), lift(2), b"Crawler,800,2027-01-06T08:31:00.000Z\n", lift(1)]
+    damaged = send_and_damage(intact, [lift(4), lift(3)])
     assert shell("tmp/main append site", [lift(1)])[:2] == (3, [])
     assert shell("tmp/main gaps site")[:2] == (3, [])
 
@@ -63,7 +63,7 @@ def test_rebuilding_and_sending_again():
     answers = shell("tmp/main append site -w 1", [lift(1), lift(2), lift(3), lift(4)])
     assert answers == (0, [saved[3], saved[1], saved[4], saved[5]], b"liftlog: repeats: 2\n")
     assert shell("tmp/main read site") == (0, saved, b"")
-    assert shell("tmp/main gaps site") == (0, [b"Tower 1,1,4,\n", b"\xef\xbb\xbfTower 1,1,1,\n"], b"")
+    assert shell("tmp/main gaps site") == (0, [b"Old Tower 1,1,1,\n", b"Tower 1,1,4,\n"], b"")
     assert kept_logs() == [damaged]
 
 
@@ -76,6 +76,45 @@ def test_rebuilding_again_and_again():
         assert shell(STEPS)[0] == 0
         assert shell("tmp/main read site") == (0, with_positions(intact), b"")
         assert kept_logs() == damaged
+
+
+def crc32c(data):
+    crc = 0xFFFFFFFF
+    for byte in data:
+        crc ^= byte
+        for _ in range(8):
+            crc = crc >> 1 ^ 0x82F63B78 * (crc & 1)
+    return crc ^ 0xFFFFFFFF
+
+
+# Leaves a damaged log with names as earlier versions saved them: a byte-order mark for each ???.
+def start_with_marked_names(intact):
+    enter_new_folder()
+    log, at = send_and_damage(intact, [lift(9)]).replace(b"???", BYTE_ORDER_MARK), 8192
+    for _ in intact:
+        end = at + 24 + struct.unpack_from("<Q", log, at + 8)[0]
+        struct.pack_into("<I", log, at + 16, crc32c(log[at + 24 : end]))
+        struct.pack_into("<I", log, at + 20, crc32c(log[at : at + 20]))
+        at = end
+    LOG.write_bytes(log)
+    shown = with_positions([line.replace(b"???", BYTE_ORDER_MARK) for line in intact])
+    assert shell("tmp/main read site")[:2] == (3, shown)
+    return log
+
+
+def test_marked_names_join_the_plain_ones():
+    start_with_marked_names([b"???" + lift(1), lift(2), b"???" + lift(2), lift(3)])
+    assert shell(STEPS)[0] == 0
+    assert shell("tmp/main read site") == (0, with_positions([lift(1), lift(2), lift(3)]), b"")
+
+
+def test_marked_names_that_are_refused():
+    conflict, nameless = lift(1).replace(b"2500", b"7"), lift(2).removeprefix(b"Tower 1")
+    damaged = start_with_marked_names([lift(1), b"???" + conflict, b"???" + nameless, lift(3)])
+    exit_code, _, errors = shell(STEPS)
+    assert exit_code != 0 and b"line 2: not saved" in errors and b"line 3: not saved" in errors
+    assert LOG.read_bytes() == damaged
+    assert shell("tmp/main read rebuild.*/site") == (0, with_positions([lift(1), lift(3)]), b"")
 
 
 def every_file():
@@ -135,6 +174,8 @@ def test_a_log_that_is_not_damaged(change, read_exit_code):
 
 test_rebuilding_and_sending_again()
 test_rebuilding_again_and_again()
+test_marked_names_join_the_plain_ones()
+test_marked_names_that_are_refused()
 
 for program in ["main", *filter(shutil.which, sorted(set(re.findall(r"[a-z]+", STEPS))))]:
     for exit_code in (1, 2, 101):
