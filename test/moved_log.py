@@ -96,6 +96,16 @@ def test_away_and_back_between_batches(name):
     assert output_of("read") == numbered(1, 4)
 
 
+def test_ending_after(change, exit_code, last_words):
+    writer = start_writer()
+    assert send(writer, 3) == numbered(3, 3)
+    shell(change)
+    expect_exit(writer, exit_code, last_words)
+
+
+for removal in ("rm -r site", "rm site/lifts.log", "mv backup site/lifts.log"):
+    test_ending_after(removal, 2, b"liftlog: the log was removed or replaced\n")
+test_ending_after("mv site old", 0, b"")
 for move in ("mv site/lifts.log site/old.log", "mv site old", "rm site/lifts.log", "rm -r site"):
     test_a_backup_in_its_place(move)
 for name in ("site/lifts.log", "site"):
