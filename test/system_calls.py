@@ -4,8 +4,10 @@
 import os
 import re
 import shutil
+import signal
 import struct
 import subprocess
+import time
 from dataclasses import dataclass
 
 PROGRAM = os.environ["PROGRAM"]
@@ -103,6 +105,10 @@ def run_traced(arguments, lines=(), options=()):
         )
     with open("answers", "rb") as answers, open("trace") as trace:
         calls = parse_trace(trace.read().splitlines())
+
+        # Whatever fails, the user hears only the program's own words, and none of its runtime's.
+        for line in done.stderr.splitlines():
+            assert line.startswith((b"liftlog: ", b"strace: ")), (options, line)
         return Run(done.returncode, answers.read().splitlines(), done.stderr.splitlines(), calls)
 
 
@@ -185,13 +191,6 @@ def test_the_order_of_a_recovery():
     expect_steps(run_traced(["read", "site"]), "")
 
 
-# Stet's runtime says this when a file whose sync failed is dropped, as it is if it can't be cut.
-UNCLOSED_WARNING = (
-    b"A file failed to close as it was dropped, so its last writes may be lost."
-    b" To handle that, call Disk.close. (said once an hour)"
-)
-
-
 # Appends lines while some calls on the log fail. strace counts each thread's calls separately.
 def append_with_faults(writers, *faults, lines):
     options = ["-P", os.path.abspath(LOG), "-P", os.path.abspath("answers")]
@@ -221,8 +220,6 @@ def test_a_failed_commit(writers, faults, last_steps, is_cut_off):
         expected_errors.append(b"liftlog: line %d: %s" % (number, reason))
     assert in_batch and len(in_batch) < len(expected_errors) == 200 - len(run.answers)
     expected_errors.append(b"liftlog: lines not confirmed: %d" % len(expected_errors))
-    if "cut!" in last_steps:
-        expected_errors.append(UNCLOSED_WARNING)
     assert sorted(run.errors) == sorted(expected_errors), set(run.errors) ^ set(expected_errors)
     assert run.exit_code == 1
     shown = output_of("read", "site", exit_code=0 if is_cut_off else 4)
@@ -317,6 +314,48 @@ def test_copies_in_a_failed_batch(faults, is_cut_off):
     assert output_of("read", "site") == earlier + run.answers[::2] + later.answers
 
 
+# Stet's runtime says this by itself if a file is removed between the last look and a sync's end.
+SYNC_WARNING = b"a file that was synced has been removed or replaced"
+
+
+# Stops an append just after one of its writes, removes the log, and returns how it then ends.
+def append_with_removal(write_number):
+    start_log()
+    spoil_the_later_mark()
+    stop = f"--inject=pwrite64:signal=STOP:when={write_number}"
+    with open("trace", "w+") as trace:
+        command = ["strace", "-f", "-o", "trace", "-e", "trace=pwrite64", stop, PROGRAM, "append", "site"]
+        pipe = subprocess.PIPE
+        writer = subprocess.Popen(command, stdin=pipe, stdout=pipe, stderr=pipe, bufsize=0)
+        writer.stdin.write(lifts(1, 1)[0] + b"\n")
+        text, deadline = "", time.monotonic() + 60
+        while not (stopped := re.search(r"(\d+) +--- stopped by SIGSTOP", text)):
+            assert writer.poll() is None and time.monotonic() < deadline, text
+            time.sleep(0.01)
+            text += trace.read()
+    shutil.rmtree("site")
+    os.kill(int(stopped[1]), signal.SIGCONT)
+    errors = writer.communicate(timeout=60)[1].splitlines()
+    return writer.returncode, errors
+
+
+def test_a_removal_after_each_write():
+    moved = b"the log was moved or replaced"
+    endings = [
+        (2, moved, False),  # the copy's marks
+        (2, moved, False),  # the copy's batches
+        (2, moved, True),  # recovery's two marks
+        (2, moved, True),
+        (1, b"lines not confirmed: 1", True),  # the batch
+        (2, b"the log was removed or replaced", False),  # its mark
+    ]
+    for number, (exit_code, last_words, is_syncing) in enumerate(endings, start=1):
+        code, errors = append_with_removal(number)
+        assert (code, errors[-1]) == (exit_code, b"liftlog: " + last_words), (number, code, errors)
+        warnings = [e[: len(SYNC_WARNING)] for e in errors if not e.startswith(b"liftlog: ")]
+        assert warnings == [SYNC_WARNING] * is_syncing, (number, errors)
+
+
 def can_trace():
     return shutil.which("strace") and subprocess.call(["strace", "-o", "trace", "true"]) == 0
 
@@ -329,6 +368,7 @@ if not can_trace():
 for writers in (1, 8, 200):
     test_the_order_of_a_commit(writers)
 test_the_order_of_a_recovery()
+test_a_removal_after_each_write()
 
 # The counts are past those of recovery, which makes one cut, two writes and three syncs.
 FAILED_SYNC, FAILED_CUT = "fsync:error=EIO:when=6", "ftruncate:error=EIO:when=2"
