@@ -85,5 +85,7 @@ None.
 - The TIME of `--since` is read as a lift's is: spaces around it, and digits past the microsecond,
   are dropped. If the option is given twice, only the last is read, as with `--writers`.
 - A damaged log is never repaired, and takes no more lifts. What `read` shows goes into a new log.
+- If the log's file has no name left when `append` ends, it says "the log was removed or replaced" and
+  exits with 2. One that was only moved ends as usual, and so does a log that was already blocked.
 - `append` pauses while nobody reads its output. If that can't be written, as on a full disk, it goes
   on saving lifts, and says at the end that its answers were lost.

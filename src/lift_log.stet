@@ -32,6 +32,13 @@ pub CommitError is Shown {
   }
 }
 
+// The log's file lost its last name while it was open, so its lifts go when it's closed.
+pub data Removed {}
+
+pub Removed is Shown {
+  fn text(self) -> LogLine { "the log was removed or replaced" }
+}
+
 pub type LiftLog {
   folder: LogFolder,
   path: Path,
@@ -282,12 +289,27 @@ fn LiftLog.cut_back(self) -> Bool {
   Disk.truncate_and_reopen(@file.handle, @end.offset) is :ok(_)
 }
 
-// Saves the last batch's mark. Confirmed lifts are safe even if this fails or is never called.
+// Saves the last batch's mark. Confirmed lifts are safe even if this fails or is never called,
+// unless it fails with `Removed`.
 pub fn LiftLog.close(take self) {
-  claim io.File.sync.calls.size == if old @is_blocked { 0 } else { 1 }
-  claim never uses files except [io.File.sync]
+  claim io.File.sync.calls.size == if LiftLog.is_removed returned false { 1 } else { 0 }
+  claim (LiftLog.is_removed called) != old @is_blocked
+  claim never uses files except [files.read, io.File.sync, log_folder.abandon]
 
-  if not @is_blocked { @file.sync() }
+  if @is_blocked { return log_folder.abandon(@file.handle) }
+
+  // Stet's runtime has a warning of its own for a removed file that's synced.
+  if @is_removed() { fail Removed {} }
+  @file.sync() catch error {
+    log_folder.abandon(@file.handle)
+    if error.reason is :missing { fail Removed {} }
+    fail error
+  }
+}
+
+// Returns whether the open file has no name left. Some disks count no links for any file.
+fn LiftLog.is_removed(self) -> Bool {
+  file_details.metadata_of(@file).links == 0 and not @is_in_place()
 }
 
 // What lies past the last lift that was read.

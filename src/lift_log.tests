@@ -234,6 +234,18 @@ test "a log that's moved away and back is only blocked if a batch came meanwhile
   expect recovered_lifts() == [lift(1)]
 }
 
+test "closing a log that was removed says so, even if that's only found by the sync" {
+  var log = new_log()
+  expect log.commit([lift(1)]) == [:saved(1)]
+  if each(true, false) {
+    each(Meddling.remove_file, Meddling.remove_folder).apply()
+  } else {
+    Disk.sync_yielding.answer_next(:failed(:missing))
+  }
+
+  expect log.close() fails Removed {}
+}
+
 test "a link to the moved file doesn't stand in for it" {
   var log = new_log()
   Meddling.move_file.apply()

@@ -112,6 +112,7 @@ pub fn LogFolder.replace_log(
     io.File.sync,
     Disk.publish,
     Disk.unlink,
+    abandon,
   ]
 
   draft = match Disk.draft(@held.handle, file_name, :writable, none) {
@@ -122,6 +123,7 @@ pub fn LogFolder.replace_log(
   {
     draft.lock(wait: 0s)
     fill(piece => draft.add(piece))
+    @check(log)  // A removed file mustn't be synced, or Stet's runtime gives a warning of its own.
     draft.sync()
     @check(log)
     match Disk.publish(draft.handle, even_if_canceled: true, stays_open: true) {
@@ -131,8 +133,17 @@ pub fn LogFolder.replace_log(
     }
   } catch error {
     _ = Disk.unlink(draft.handle)  // If this fails too, the next draft clears it away.
+    abandon(draft.handle)
     fail error
   }
 
   draft
+}
+
+// Closes a file or a folder after a failure that's being reported anyway. If one whose sync failed
+// were just dropped, Stet's runtime would add a warning that's meant for a programmer.
+pub fn abandon(handle: system.OpenFile) {
+  claim never uses files except [Disk.close]
+
+  _ = Disk.close(handle)
 }

@@ -68,6 +68,7 @@ spec fn covers_a_lost_mark(name: Str, size: Int) -> Bool {
 
 // If this finds `Damage`, it has changed nothing. If it succeeds, it has passed just the lifts that
 // it kept to `visit`, in order. It fails with `Moved` if the log is moved or replaced meanwhile.
+// After a failure, `folder` can only be dropped.
 pub fn recover(folder: LogFolder, visit: fn(Position, Lift)) -> Recovered {
   // No other writer can have the file, by any name, from before it's checked.
   claim before mend(_, log, _) {
@@ -79,12 +80,16 @@ pub fn recover(folder: LogFolder, visit: fn(Position, Lift)) -> Recovered {
     last mend returned (end, report) and result.end == end and result.report == report
   }
 
-  claim never uses files except [files.read, LogFolder.open_log, mend]
+  claim never uses files except [files.read, LogFolder.open_log, mend, log_folder.abandon]
 
   var log = folder.open_log()
   (end, report) = mend(folder, edit log, visit) catch error {
     // Otherwise the log that took this one's place would be blamed, and might be rebuilt.
-    folder.check(log) catch io.Error(_) {}
+    var is_moved = false
+    folder.check(log) catch cause { is_moved = cause is log_folder.Moved(_) }
+    log_folder.abandon(log.file.handle)
+    log_folder.abandon(folder.held.handle)
+    if is_moved { fail log_folder.Moved {} }
     fail error
   }
 
