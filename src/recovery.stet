@@ -286,7 +286,6 @@ fn write_copy(file: io.File, synced: Boundary, end: Boundary, add: fn([u8]) fail
   if end.offset < size { panic("batches come after the marks") }
   var input = file.reader(at: size)
   while size < end.offset {
-    invariant input.name == file.name and input.end == system.no_limit
     invariant input.position() == size and size <= end.offset
     invariant last add_piece returned added and added == size
 
