@@ -114,7 +114,10 @@ def test_marked_names_that_are_refused():
     exit_code, _, errors = shell(STEPS)
     assert exit_code != 0 and b"line 2: not saved" in errors and b"line 3: not saved" in errors
     assert LOG.read_bytes() == damaged
-    assert shell("tmp/main read rebuild.*/site") == (0, with_positions([lift(1), lift(3)]), b"")
+
+    last_two_lines = "".join(STEPS.splitlines(keepends=True)[-2:])
+    assert shell(STEPS + last_two_lines)[0] == 0 and kept_logs() == [damaged]
+    assert shell("tmp/main read site") == (0, with_positions([lift(1), lift(3)]), b"")
 
 
 def every_file():

@@ -324,7 +324,8 @@ def append_with_removal(write_number):
     spoil_the_later_mark()
     stop = f"--inject=pwrite64:signal=STOP:when={write_number}"
     with open("trace", "w+") as trace:
-        command = ["strace", "-f", "-o", "trace", "-e", "trace=pwrite64", stop, PROGRAM, "append", "site"]
+        strace = ["strace", "-f", "-o", "trace", "-e", "trace=pwrite64", stop]
+        command = [*strace, PROGRAM, "append", "site"]
         pipe = subprocess.PIPE
         writer = subprocess.Popen(command, stdin=pipe, stdout=pipe, stderr=pipe, bufsize=0)
         writer.stdin.write(lifts(1, 1)[0] + b"\n")
