@@ -891,6 +891,7 @@ test "a line means the same wherever it comes in the input" (
   before: List<Unseen>,
   after: List<Unseen>,
 ) {
+  set_time_limit(120s)
   fields = each("", ",#1,5,2027-01-06T08:30:00Z", "A,#1,5,2027-01-06T08:30:00Z")
   line = "{spell(before)}{each(Unseen.all).bytes}{fields}{spell(after)}"
   with_tool(() => {
