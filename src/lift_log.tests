@@ -234,6 +234,15 @@ test "a log that's moved away and back is only blocked if a batch came meanwhile
   expect recovered_lifts() == [lift(1)]
 }
 
+test "a commit doesn't mind a new folder, so long as the log's name stands for its file" {
+  var log = new_log()
+  Meddling.move_folder.apply()
+  Meddling.put_folder.apply()
+  io.rename(file_in("old"), file_in("site"))
+  expect log.commit([lift(1)]) == [:saved(1)]
+  expect confirmed_lifts() == [lift(1)]
+}
+
 test "closing a log that was removed says so, even if that's only found by the sync" {
   var log = new_log()
   expect log.commit([lift(1)]) == [:saved(1)]

@@ -522,8 +522,8 @@ test "a file that isn't a log is damage" {
 test "a log that was moved aside is missing" {
   with_tool(() => {
     write_file("site/old.log", "moved aside\n")
-    shown = run_command("read site")
-    expect shown.exit_code == 2 and shown.stdout == "" and shown.stderr.contains("lifts.log")
+    answer = run_command("{each("read", "recover")} site")
+    expect answer.exit_code == 2 and answer.stdout == "" and answer.stderr.contains("lifts.log")
   })
 }
 
@@ -903,5 +903,57 @@ test "a line means the same wherever it comes in the input" (
     // So does the line that `read` shows for it, which is what a rebuilt log is made from.
     shown = alone.stdout.trim_prefix("1,")
     expect run_command("append rebuilt", input: shown) == CommandResult { stdout: alone.stdout }
+  })
+}
+
+test "a log in a new folder takes the least and the greatest loads, however its lines end" {
+  input = "Kran Süd,#1,0,2027-01-01T00:15:00+01:00\r\n\r\n"
+    + "\tKran Süd\t,\t#4\t,18446744073709551615,2028-02-28T23:30:00.1234569-01:00\r\n"
+    + "Kran Süd,#2,700,2027-01-06T08:30:00Z"
+  heaviest = "2,Kran Süd,#4,18446744073709551615,2028-02-29T00:30:00.123456Z\n"
+  stdout = "1,Kran Süd,#1,0,2026-12-31T23:15:00.000Z\n"
+    + heaviest
+    + "3,Kran Süd,#2,700,2027-01-06T08:30:00.000Z\n"
+  mistakes = """
+
+    Kran\u{1b}Süd,5,2027-01-06T09:00:00Z
+    Mobile,2.5,2027-01-06T09:00:00Z
+    Mobile,18446744073709551616,2027-01-06T09:00:00Z
+    Mobile,5,2027-01-06T09:00:00
+    Mobile,5,2027-02-29T09:00:00Z
+    Kran Süd,#4,18446744073709551615,2028-02-29T00:30:00.1234561Z
+
+    """
+  stderr = """
+    liftlog: line 2: not saved: the crane's name is empty or has a control character
+    liftlog: line 3: not saved: the load isn't a whole number of kilograms
+    liftlog: line 4: not saved: the load isn't a whole number of kilograms
+    liftlog: line 5: not saved: the time isn't like 2027-01-06T08:30:00Z
+    liftlog: line 6: not saved: the time isn't like 2027-01-06T08:30:00Z
+    liftlog: repeats: 1
+    liftlog: lines not confirmed: 5
+
+    """
+  folder = "yard/north/site"
+  with_tool(() => {
+    expect run_command("append {folder}") == CommandResult {}
+    expect run_command("recover {folder}") == CommandResult { stdout: "lifts in the log: 0\n" }
+    expect run_command("append {folder} --writers 1", input) == CommandResult { stdout }
+    expect run_command("append {folder} -w 1", input: mistakes)
+      == CommandResult { exit_code: 1, stdout: heaviest, stderr }
+    expect run_command("gaps {folder} --since 2026-01-01T00:00:00Z --since 2027-01-01T00:00:00Z")
+      == CommandResult { stdout: "Kran Süd,2,4,3\n" }
+
+    refused = run_command("append {folder} --writers 0", input: "Mobile,5,2027-01-06T09:00:00Z\n")
+    expect refused.exit_code == 2 and refused.stdout == "" and refused.stderr.contains("--writers")
+  })
+}
+
+test "an empty file is damage, and not a new log" {
+  with_tool(() => {
+    write_file(log_path, "")
+    answer = run_command("append site", input: "Mobile,5,2027-01-06T09:00:00Z\n")
+    expect answer.exit_code == 3 and answer.stdout == ""
+    expect answer.stderr.contains("damaged after position 0")
   })
 }

@@ -190,3 +190,20 @@ test "a log of the same size that's copied over the one being recovered isn't ch
 
   expect io.read("lifts.log") == other
 }
+
+test "recovery stops if its folder is replaced, even by one that has the same file" {
+  log = sample_log([1, 3], marked: each(1, 2)).bytes + [7]
+  io.make_folders("site")
+  io.save("site/lifts.log", log)
+  expect recover(log_folder.lock("site"), (position, _) => if position == 1 {
+    {
+      io.rename("site", "old")
+      io.make_folders("site")
+      io.rename("old/lifts.log", "site/lifts.log")
+    } catch error {
+      panic("{error}")
+    }
+  }) fails log_folder.Moved {}
+
+  expect io.read("site/lifts.log") == log
+}
