@@ -9,7 +9,7 @@ import ./file_spec { batch_at, is_followed, is_whole, mark_in }
 import ./history { Position }
 import ./layout { Boundary, Slot }
 import ./lifts { Lift }
-import ./log_folder { LogFolder, file_in }
+import ./log_folder { LogFolder, file_in, was_file_seen_in }
 import ./recovery
 import ./register { Outcome, Register }
 import ./writer_sign
@@ -41,7 +41,6 @@ pub Removed is Shown {
 
 pub type LiftLog {
   folder: LogFolder,
-  path: Path,
   file: io.File,
   spare: Slot = :first,  // where the next mark goes
   pub readonly end: Boundary,
@@ -73,7 +72,7 @@ pub fn LiftLog.open(folder: Path) -> LiftLog {
   claim before recovery.recover(locked, _) { log_folder.lock returned _ and locked.path == folder }
   claim if succeeds {
     not result.is_blocked
-      and result.path == file_in(folder)
+      and result.folder.path == folder
       and any recovery.recover returned recovered { result.end == recovered.end }
   }
 
@@ -91,15 +90,7 @@ pub fn LiftLog.open(folder: Path) -> LiftLog {
   }
 
   writer_sign.put_up(file)
-  LiftLog { folder: locked, path: file_in(folder), file, end, known, recovery: report }
-}
-
-// Whether the latest look at this name found the file that's held open, and no link to it.
-spec fn was_seen_at(path: Path) -> Bool {
-  last file_details.metadata(name, follow: false) returned some(named)
-    and name == path
-    and last file_details.metadata_of returned held
-    and (named.device, named.inode) == (held.device, held.inode)
+  LiftLog { folder: locked, file, end, known, recovery: report }
 }
 
 spec fn has_new_lifts() -> Bool {
@@ -151,11 +142,13 @@ pub fn LiftLog.commit(edit self, lifts: List<Lift>) -> List<Outcome> fails Commi
   }
 
   // It's the file that a reader would find: the one that the log's name was just seen to stand for.
-  claim before io.File.write_at(_, _, _) { was_seen_at(old @path) }
-  claim if fails :moved { not was_seen_at(old @path) and io.File.write_at never called }
+  claim before io.File.write_at(_, _, _) { was_file_seen_in(old @folder.path) }
+  claim if fails :moved {
+    not was_file_seen_in(old @folder.path) and io.File.write_at never called
+  }
 
   // It can't refuse a batch for that without having looked.
-  claim old @is_blocked or file_details.metadata(old @path, follow: false) called
+  claim old @is_blocked or file_details.metadata(file_in(old @folder.path), follow: false) called
   claim not file_details.metadata returned some(_) or file_details.metadata_of called
 
   // The batch has one sync, however many lifts it has.
@@ -222,13 +215,13 @@ pub fn LiftLog.commit(edit self, lifts: List<Lift>) -> List<Outcome> fails Commi
   }
 
   claim if fails { @end == old @end }
-  claim @path == old @path
+  claim @folder.path == old @folder.path
 
   // A batch fails just when the disk does, the file isn't seen in its place or has the wrong size,
   // or the log is blocked. Any failure blocks the log, and a blocked log writes nothing.
   claim fails
     == (old @is_blocked
-      or not was_seen_at(old @path)
+      or not was_file_seen_in(old @folder.path)
       or io.File.write_at failed _
       or io.File.sync failed _
       or io.File.size failed _
@@ -242,7 +235,7 @@ pub fn LiftLog.commit(edit self, lifts: List<Lift>) -> List<Outcome> fails Commi
   register.Plan { new_lifts, outcomes } = @known.admit_batch(lifts)
 
   // Locks don't stop another program from moving the file, and nobody would look for it there.
-  is_in_place = @is_in_place() catch cause { fail CommitError.not_saved(cause) }
+  is_in_place = @folder.is_file_in_place(@file) catch cause { fail CommitError.not_saved(cause) }
   if not is_in_place { fail CommitError.moved }
 
   // Nor do they stop it from cutting the file, and nobody could read past the hole.
@@ -276,14 +269,6 @@ pub fn LiftLog.commit(edit self, lifts: List<Lift>) -> List<Outcome> fails Commi
   outcomes
 }
 
-// Returns whether the log's name still stands for the open file. A link to it doesn't count, since
-// recovery refuses one.
-fn LiftLog.is_in_place(self) -> Bool {
-  named = file_details.metadata(@path, follow: false) else return false
-  held = file_details.metadata_of(@file)
-  named.device == held.device and named.inode == held.inode
-}
-
 // Removes a failed batch, and returns whether it's gone for good. This closes the file.
 fn LiftLog.cut_back(self) -> Bool {
   Disk.truncate_and_reopen(@file.handle, @end.offset) is :ok(_)
@@ -309,7 +294,7 @@ pub fn LiftLog.close(take self) {
 
 // Returns whether the open file has no name left. Some disks count no links for any file.
 fn LiftLog.is_removed(self) -> Bool {
-  file_details.metadata_of(@file).links == 0 and not @is_in_place()
+  file_details.metadata_of(@file).links == 0 and not @folder.is_file_in_place(@file)
 }
 
 // What lies past the last lift that was read.

@@ -5,9 +5,10 @@ must only panic explicitly
 import file_details
 import io
 import system
+import unix
 
-const file_name: Str = "lifts.log"
-
+// The name has to be written out here. One from a constant would count as data, and then `read`
+// would follow fewer links.
 pub fn file_in(folder: Path) -> Path { "{folder}/lifts.log" }
 
 pub data InUse {}
@@ -45,28 +46,49 @@ pub fn lock(path: Path) -> LogFolder {
   LogFolder { path, held, lock: taken }
 }
 
-fn LogFolder.is_in_place(self) -> Bool {
+// Whether the latest look at the log's name found the file that's held open, and no link to it.
+pub spec fn was_file_seen_in(folder: Path) -> Bool {
+  last file_details.metadata(name, follow: false) returned some(named)
+    and name == file_in(folder)
+    and last file_details.metadata_of returned held
+    and (named.device, named.inode) == (held.device, held.inode)
+}
+
+// Returns what the log's name stands for now. A link isn't followed, since recovery refuses one.
+fn LogFolder.named_file(self) -> unix.Metadata? {
+  file_details.metadata(file_in(@path), follow: false)
+}
+
+// Returns whether the log's name still stands for this open file, so that a reader would find it.
+// A commit asks no more than that, since it changes nothing through the folder, and its own writes
+// keep changing the file's time. It checks the size itself, and doesn't call a wrong one a move.
+pub fn LogFolder.is_file_in_place(self, file: io.File) -> Bool {
+  named = @named_file() else return false
+  named.is_same_file(file_details.metadata_of(file))
+}
+
+fn LogFolder.is_folder_in_place(self) -> Bool {
   io.stat(@path) is some(named) and named.is_same_file(@held.stat() else return false)
 }
 
-// Fails with `Moved` unless the folder and the file still have their names, and the file looks as
-// it should.
+// Fails with `Moved` unless the folder and the file are both in place, and the file looks as it
+// should. Recovery needs all that, since it renames and syncs through the folder that it holds, and
+// cuts and marks the file by what it read there earlier.
 pub fn LogFolder.check(self, log: LogFile) {
   claim never uses files except [files.read]
   claim if succeeds {
-    last file_details.metadata(name, follow: false) returned some(named)
-      and name == file_in(@path)
-      and last file_details.metadata_of returned own
-      and (named.device, named.inode, named.size) == (own.device, own.inode, log.size)
+    was_file_seen_in(@path)
+      and last file_details.metadata returned some(named)
+      and named.size == log.size
       and (log.modified is none or log.modified == named.modified)
   }
 
-  if not @is_in_place() { fail Moved {} }
-  own = file_details.metadata_of(log.file)
+  if not @is_folder_in_place() { fail Moved {} }
+  held = file_details.metadata_of(log.file)
 
   // This look comes last, to leave the least time before the caller's change.
-  named = file_details.metadata(file_in(@path), follow: false) else fail Moved {}
-  if not named.is_same_file(own) or named.size != log.size { fail Moved {} }
+  named = @named_file() else fail Moved {}
+  if not named.is_same_file(held) or named.size != log.size { fail Moved {} }
   if log.modified is some(modified) and named.modified != modified { fail Moved {} }
 }
 
@@ -76,13 +98,13 @@ pub fn LogFolder.open_log(self) -> LogFile {
   claim never uses files except [files.read, io.open_to_write, io.File.lock]
 
   path = file_in(@path)
-  if file_details.metadata(path, follow: false)?.kind == :link { fail io.error(path, :link) }
+  if @named_file()?.kind == :link { fail io.error(path, :link) }
   file = io.open_to_write(path, create: false) catch error {
-    if not @is_in_place() { fail Moved {} }
+    if not @is_folder_in_place() { fail Moved {} }
     fail error
   }
 
-  if not @is_in_place() { fail Moved {} }
+  if not @is_folder_in_place() { fail Moved {} }
   file.lock(wait: 0s) catch io.Error { reason: :busy, .. } { fail InUse {} }
   LogFile { size: file.size(), modified: file.stat().modified, file }
 }
@@ -115,7 +137,8 @@ pub fn LogFolder.replace_log(
     abandon,
   ]
 
-  draft = match Disk.draft(@held.handle, file_name, :writable, none) {
+  name = file_in(@path).name() else panic("a log's path ends in its name")
+  draft = match Disk.draft(@held.handle, name.bytes, :writable, none) {
     :ok(handle) => io.File.of(handle, log.file.name)
     :failed(reason) => fail log.file.error(reason)
   }
