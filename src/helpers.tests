@@ -3,6 +3,7 @@ import ./history { Position }
 import ./layout { Boundary }
 import ./lift_log { LiftLog }
 import ./lifts { Lift }
+import ./reader
 import ./register { Outcome }
 
 // Returns a lift that's different for each number.
@@ -86,7 +87,7 @@ pub fn new_log() -> LiftLog {
 // Returns the confirmed lifts of the log that `new_log` made, and checks their positions.
 pub fn confirmed_lifts() -> List<Lift> {
   var found = List<Lift>()
-  _ = lift_log.read("site", (position, lift) => {
+  _ = reader.read("site", (position, lift) => {
     found.push(lift)
     expect position == found.size
   })

@@ -10,6 +10,7 @@ import ./layout { Boundary }
 import ./lift_log { LiftLog }
 import ./lifts
 import ./log_folder
+import ./reader
 
 // No command gets around the functions whose claims keep the log safe.
 claim never uses files except [
@@ -108,17 +109,17 @@ fn print_lifts(folder: Path) -> u8 {
 
   // It exits with 4 just when lifts may be missing, and otherwise with 0.
   claim if succeeds {
-    result == if lift_log.read returned :maybe_lifts(_) { 4 } else { 0 }
+    result == if reader.read returned :maybe_lifts(_) { 4 } else { 0 }
   }
 
   report_remainder(
-    lift_log.read(folder, (position, lift) => Console.print("{position},{lift.line()}"))
+    reader.read(folder, (position, lift) => Console.print("{position},{lift.line()}"))
   )
 }
 
 fn print_gaps(folder: Path, since: Moment?) -> u8 {
   // On damage it prints nothing, since it would call saved lifts missing.
-  claim before Console.print(_) { lift_log.read returned _ }
+  claim before Console.print(_) { reader.read returned _ }
   claim never uses files except [files.read]
 
   // The harm: with no sign of a writer, it never exits with 0 while a whole batch, which may have
@@ -136,17 +137,17 @@ fn print_gaps(folder: Path, since: Moment?) -> u8 {
 
   // It exits with 4 just when lifts may be missing, and otherwise with 0.
   claim if succeeds {
-    result == if lift_log.read returned :maybe_lifts(_) { 4 } else { 0 }
+    result == if reader.read returned :maybe_lifts(_) { 4 } else { 0 }
   }
 
   var survey = gaps.Survey.new(since)
-  remainder = lift_log.read(folder, (_, lift) => survey.add(lift))
+  remainder = reader.read(folder, (_, lift) => survey.add(lift))
   for line in survey.lines() { Console.print(line) }
   report_remainder(remainder)
 }
 
 // Warns if lifts may be missing, and returns the exit code.
-fn report_remainder(remainder: lift_log.Remainder) -> u8 {
+fn report_remainder(remainder: reader.Remainder) -> u8 {
   match remainder {
     :nothing | :work_in_progress => 0
     :maybe_lifts(bytes) => io.report(
