@@ -141,6 +141,69 @@ fn read_batch(edit input: io.Reader, edit at: Boundary, file_size: Size) -> List
   lifts
 }
 
+// Reads batches until `at` has reached the offset `until`, and passes their lifts to `visit`. If
+// one is broken, it fails as `read_batch` does, and leaves `at` at the start of that batch.
+fn read_batches(
+  edit input: io.Reader,
+  edit at: Boundary,
+  until: Size,
+  file_size: Size,
+  visit: fn(Position, Lift),
+) {
+  proved require input.position() == at.offset and input.end == system.no_limit
+
+  // Even if it fails, it has gone past just whole batches, and has passed on each of their lifts.
+  claim pass_on.calls.size == at.lift_count - old at.lift_count
+  claim every contents: List<u8> {
+    if io.holds(old input.name, contents) and contents.size == file_size {
+      is_whole(contents, old at, at)
+    }
+  }
+
+  spec start = at
+  spec name = input.name
+  while at.offset < until {
+    invariant input.name == name and input.end == system.no_limit
+    invariant input.position() == at.offset
+    invariant at.offset >= start.offset
+    invariant every contents: List<u8> {
+      if io.holds(name, contents) and contents.size == file_size {
+        is_whole(contents, start, at)
+          and (every end: Boundary {
+            if end.offset >= until {
+              is_whole(contents, start, end) == is_whole(contents, at, end)
+            }
+          })
+          and every position: Position {
+            if position > at.lift_count {
+              lift_at(contents, start, position) == lift_at(contents, at, position)
+            }
+          }
+      }
+    }
+
+    invariant pass_on.calls.size == at.lift_count - start.lift_count
+
+    spec batch_start = at
+    lifts_before = at.lift_count
+    lifts = read_batch(edit input, edit at, file_size)
+    prove every contents: List<u8> {
+      if io.holds(name, contents) and contents.size == file_size { is_whole(contents, start, at) }
+    } by {
+      file_spec.whole_runs_join(contents, start, batch_start, at)
+    }
+
+    for index, lift in lifts {
+      invariant pass_on.calls.size == lifts_before + index - start.lift_count
+
+      pass_on(lifts_before + index + 1, lift, visit)
+    }
+  }
+}
+
+// A claim can name this function's calls, but not a callback's, so always call `visit` through it.
+fn pass_on(position: Position, lift: Lift, visit: fn(Position, Lift)) { visit(position, lift) }
+
 // Passes each lift up to the mark `synced` to `visit`, in order. All of that was confirmed, so
 // anything wrong with it is `Damage`. No lift of a damaged batch is passed on, nor any after it.
 // Returns how many bytes follow the mark.
@@ -188,49 +251,13 @@ pub fn read_confirmed(file: io.File, synced: Boundary, visit: fn(Position, Lift)
   }
 
   var at = layout.start, input = file.reader(at: at.offset)
-  while at.offset < synced.offset {
-    invariant input.name == file.name and input.end == system.no_limit
-    invariant input.position() == at.offset
-    invariant every contents: List<u8> {
-      if io.holds(file.name, contents) {
-        contents.size == file_size
-          and is_whole(contents, layout.start, synced) == is_whole(contents, at, synced)
-          and is_whole(contents, layout.start, at)
-          and every position: Position {
-            if position > at.lift_count {
-              lift_at(contents, layout.start, position) == lift_at(contents, at, position)
-            }
-          }
-      }
-    }
-
-    invariant pass_on.calls.size == at.lift_count
-
-    spec batch_start = at
-    lifts_before = at.lift_count
-    lifts = read_batch(edit input, edit at, file_size) catch Problem(problem) {
-      fail Damage { at, problem }
-    }
-
-    prove every contents: List<u8> {
-      if io.holds(file.name, contents) { is_whole(contents, layout.start, at) }
-    } by {
-      file_spec.whole_runs_join(contents, layout.start, batch_start, at)
-    }
-
-    for index, lift in lifts {
-      invariant pass_on.calls.size == lifts_before + index
-
-      pass_on(lifts_before + index + 1, lift, visit)
-    }
+  read_batches(edit input, edit at, synced.offset, file_size, visit) catch Problem(problem) {
+    fail Damage { at, problem }
   }
 
   if at != synced { fail Damage { at, problem: :wrong_mark } }
   file_size - at.offset
 }
-
-// A claim can name this function's calls, but not a callback's, so always call `visit` through it.
-fn pass_on(position: Position, lift: Lift, visit: fn(Position, Lift)) { visit(position, lift) }
 
 // Decides whether what follows the mark is `Damage`, for recovery and readers alike. Otherwise it
 // returns the end of the whole batches there. Either way, their lifts are passed to `visit`.
@@ -294,46 +321,15 @@ pub fn end_of_whole_batches(
 
   file_size = file.size()
   var at = synced, input = file.reader(at: at.offset)
-  while at.offset < file_size {
-    invariant input.name == file.name and input.end == system.no_limit
-    invariant input.position() == at.offset
-    invariant every contents: List<u8> {
-      if io.holds(file.name, contents) {
-        contents.size == file_size and is_whole(contents, synced, at) and every position: Position {
-          if position > at.lift_count {
-            lift_at(contents, synced, position) == lift_at(contents, at, position)
-          }
-        }
-      }
+  read_batches(edit input, edit at, file_size, file_size, visit) catch Problem(problem) {
+    // Nothing is written after a batch until it has been synced, so only the last can be torn.
+    has_later_batch = match problem {
+      :bad_body => input.position() < file_size
+      :bad_header | :misplaced => has_later_header(file, at)
+      else => false
     }
 
-    invariant pass_on.calls.size == at.lift_count - synced.lift_count
-
-    spec batch_start = at
-    lifts_before = at.lift_count
-    lifts = read_batch(edit input, edit at, file_size) catch Problem(problem) {
-      // Nothing is written after a batch until it has been synced, so only the last can be torn.
-      has_later_batch = match problem {
-        :bad_body => input.position() < file_size
-        :bad_header | :misplaced => has_later_header(file, at)
-        else => false
-      }
-
-      if has_later_batch { fail Damage { at, problem } }
-      return at
-    }
-
-    prove every contents: List<u8> {
-      if io.holds(file.name, contents) { is_whole(contents, synced, at) }
-    } by {
-      file_spec.whole_runs_join(contents, synced, batch_start, at)
-    }
-
-    for index, lift in lifts {
-      invariant pass_on.calls.size == lifts_before + index - synced.lift_count
-
-      pass_on(lifts_before + index + 1, lift, visit)
-    }
+    if has_later_batch { fail Damage { at, problem } }
   }
 
   at
