@@ -95,15 +95,33 @@ spec fn has_new_lifts() -> Bool {
   last Register.admit_batch returned plan and plan.new_lifts.size > 0
 }
 
+// Whether these bytes are the batch of the new lifts, for a log that ends at `start`.
+spec fn is_the_batch(start: Boundary, data: [u8]) -> Bool {
+  last Register.admit_batch returned plan
+    and data == layout.encode_batch(start.lift_count, plan.new_lifts)
+}
+
+// Whether that batch ends at `end`.
+spec fn is_the_batch_end(start: Boundary, end: Boundary) -> Bool {
+  last Register.admit_batch returned plan
+    and end.offset == start.offset + layout.encode_batch(start.lift_count, plan.new_lifts).size
+    and end.lift_count == start.lift_count + plan.new_lifts.size
+}
+
 // Saves the lifts that are new with one sync, and returns what became of each of `lifts`.
 pub fn LiftLog.commit(edit self, lifts: List<Lift>) -> List<Outcome> fails CommitError {
-  // The register decides, once, which of these lifts are new. They're all that the log gains.
+  // The register decides, once, which lifts are new. They're all that the log gains, and they get
+  // the next positions. Each outcome is the truth about its lift.
   claim Register.admit_batch.calls.size <= 1
   claim before Register.admit_batch(_, sent) { sent == lifts }
   claim if succeeds {
     last Register.admit_batch returned plan
       and result == plan.outcomes
       and @known.lifts == old @known.lifts + plan.new_lifts
+  }
+
+  claim if succeeds {
+    register.saved_positions(result) == range_list(old @end.lift_count + 1, @end.lift_count + 1)
   }
 
   claim if succeeds {
@@ -119,71 +137,36 @@ pub fn LiftLog.commit(edit self, lifts: List<Lift>) -> List<Outcome> fails Commi
     }
   }
 
-  // Recovery knows a later batch by its higher count, which an empty one wouldn't give it.
-  claim before io.File.write_at(_, _, _) { has_new_lifts() }
-
-  // It only succeeds once the new lifts have been written at the log's end, and then synced.
-  claim if succeeds {
-    (not has_new_lifts() or io.File.sync returned _) and io.File.sync never failed
-  }
-
-  claim before io.File.sync(_) {
-    last io.File.write_at(_, at, data) returned _
-      and at == old @end.offset
-      and last Register.admit_batch returned plan
-      and data == layout.encode_batch(old @end.lift_count, plan.new_lifts)
-  }
-
-  // The file really ends there, so the batch leaves no hole and covers nobody's bytes.
-  claim before io.File.write_at(_, at, _) {
-    io.File.write_at called or (last io.File.size returned size and at == size)
-  }
-
-  // It's the file that a reader would find: the one that the log's name was just seen to stand for.
+  // It only writes to the file that a reader would find, and only calls it moved after a look.
   claim before io.File.write_at(_, _, _) { was_file_seen_in(old @folder.path) }
   claim if fails :moved {
     not was_file_seen_in(old @folder.path) and io.File.write_at never called
   }
 
-  // It can't refuse a batch for that without having looked.
   claim old @is_blocked or file_details.metadata(file_in(old @folder.path), follow: false) called
   claim not file_details.metadata returned some(_) or file_details.metadata_of called
+  claim @folder.path == old @folder.path
 
-  // The batch has one sync, however many lifts it has.
-  claim io.File.sync.calls.size <= 1
-
-  // The only other write is the batch's mark. It comes after the sync, says just where the batch
-  // ends, and goes in the slot that the last mark didn't. No commit succeeds without it.
-  claim io.File.write_at.calls.size <= 2
+  // There are three steps: the batch at the very end of the file, one sync, and then the batch's
+  // mark in the spare slot. So earlier batches are never overwritten. No batch is empty, since
+  // recovery knows a later one by its higher count.
+  claim io.File.write_at.calls.size <= 2 and io.File.sync.calls.size <= 1
+  claim before io.File.sync(_) { io.File.write_at returned _ }
   claim before io.File.write_at(_, at, data) {
-    last Register.admit_batch returned plan
-      and if io.File.write_at called {
+    has_new_lifts()
+      and if io.File.write_at never called {
+        at == old @end.offset
+          and is_the_batch(old @end, data)
+          and last io.File.size returned size
+          and at == size
+      } else {
         io.File.sync returned _
           and at == old @spare.offset
           and layout.decode_mark(data) is some(mark)
-          and mark.offset
-            == old @end.offset + layout.encode_batch(old @end.lift_count, plan.new_lifts).size
-          and mark.lift_count == old @end.lift_count + plan.new_lifts.size
-      } else {
-        at == old @end.offset and data == layout.encode_batch(old @end.lift_count, plan.new_lifts)
+          and is_the_batch_end(old @end, mark)
       }
   }
 
-  claim if succeeds {
-    if has_new_lifts() {
-      io.File.write_at.calls.size == 2 and @spare != old @spare
-    } else {
-      @end == old @end and @spare == old @spare
-    }
-  }
-
-  // Earlier batches are never overwritten or cut off, and a mark is only written after the sync.
-  claim before io.File.write_at(_, at, data) {
-    at >= old @end.offset
-      or (io.File.sync returned _ and at + data.size <= layout.first_batch_offset)
-  }
-
-  claim before Disk.truncate_and_reopen(_, size) { size == old @end.offset }
   claim never uses files except [
     files.read,
     io.File.write_at,
@@ -191,29 +174,30 @@ pub fn LiftLog.commit(edit self, lifts: List<Lift>) -> List<Outcome> fails Commi
     Disk.truncate_and_reopen,
   ]
 
-  // Once it's written, a batch is only called "not saved" after it has been cut off, and never if
-  // it may have a mark.
+  // With new lifts, it only succeeds after all three steps. Nothing else moves the log's end.
+  claim if succeeds {
+    (not has_new_lifts() or io.File.sync returned _) and io.File.sync never failed
+  }
+
+  claim if succeeds {
+    if has_new_lifts() {
+      io.File.write_at.calls.size == 2 and is_the_batch_end(old @end, @end) and @spare != old @spare
+    } else {
+      @end == old @end and @spare == old @spare
+    }
+  }
+
+  claim if fails { @end == old @end }
+
+  // Once it's written, a batch is only called "not saved" after it has been cut off. The cut takes
+  // no earlier batch, nor one that may have a mark.
   claim if fails :not_saved(_) {
     io.File.write_at never called or Disk.truncate_and_reopen returned :ok(_)
   }
 
-  claim before Disk.truncate_and_reopen(_, _) { not io.File.sync returned _ }
-  claim (fails :blocked) == old @is_blocked
-
-  // The new lifts get the next positions, and a batch that fails gets none.
-  claim if succeeds {
-    register.saved_positions(result) == range_list(old @end.lift_count + 1, @end.lift_count + 1)
+  claim before Disk.truncate_and_reopen(_, size) {
+    size == old @end.offset and not io.File.sync returned _
   }
-
-  claim if succeeds and has_new_lifts() {
-    last Register.admit_batch returned plan
-      and @end.lift_count == old @end.lift_count + plan.new_lifts.size
-      and @end.offset
-        == old @end.offset + layout.encode_batch(old @end.lift_count, plan.new_lifts).size
-  }
-
-  claim if fails { @end == old @end }
-  claim @folder.path == old @folder.path
 
   // A batch fails just when the disk does, the file isn't seen in its place or has the wrong size,
   // or the log is blocked. Any failure blocks the log, and a blocked log writes nothing.
@@ -225,6 +209,7 @@ pub fn LiftLog.commit(edit self, lifts: List<Lift>) -> List<Outcome> fails Commi
       or io.File.size failed _
       or any io.File.size returned size { size != old @end.offset })
   claim @is_blocked == fails
+  claim (fails :blocked) == old @is_blocked
   claim if old @is_blocked { io.File.write_at never called and io.File.sync never called }
 
   if @is_blocked { fail CommitError.blocked }
