@@ -31,6 +31,13 @@ pub data LogFile {
   modified: system.FileTime? = none,  // none once the holder has begun to change the file
 }
 
+// Cuts the file to this size, and from then on expects that size and no particular time.
+pub fn LogFile.cut(edit self, size: Size) {
+  @modified = none
+  @file.resize(size)
+  @size = size
+}
+
 pub type LogFolder { pub readonly path: Path, pub readonly held: io.Folder, lock: io.Lock }
 
 // Keeps other writers out of the folder until the result is dropped.

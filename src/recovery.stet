@@ -10,11 +10,22 @@ import ./layout { Boundary }
 import ./lifts { Lift }
 import ./log_folder { LogFile, LogFolder }
 
+// What recovery had to change.
 pub data Report {
-  lift_count: Size,       // the lifts that the log now has
-  unmarked_lifts: Size,   // how many of those were in whole batches after the mark
-  dropped_bytes: Size,    // the size of the unfinished tail
-  has_mended_mark: Bool,  // whether one of the two marks was unreadable
+  unmarked_lifts: Size = 0,       // the lifts that it kept from whole batches after the mark
+  dropped_bytes: Size = 0,        // the size of the unfinished tail
+  has_mended_mark: Bool = false,  // whether one of the two marks was unreadable
+}
+
+fn Report.new(marks: history.Marks, bytes_after_mark: Size, end: Boundary) -> Report {
+  proved require marks.synced.lift_count <= end.lift_count
+
+  Report {
+    unmarked_lifts: end.lift_count - marks.synced.lift_count,
+    dropped_bytes: Size.of(bytes_after_mark - (end.offset - marks.synced.offset))
+      else panic("only the lock's holder adds bytes"),
+    has_mended_mark: marks.has_unreadable,
+  }
 }
 
 pub data Recovered { file: io.File, end: Boundary, report: Report }
@@ -27,12 +38,22 @@ spec fn is_the_end(boundary: Boundary) -> Bool {
   last history.end_of_whole_batches returned end and boundary == end
 }
 
+// Whether this write puts the end in the slot whose turn it is: the spare one, and then the other.
+spec fn is_the_next_mark(at: Int, data: [u8]) -> Bool {
+  layout.decode_mark(data) is some(mark)
+    and is_the_end(mark)
+    and last history.read_marks returned marks
+    and any slot: layout.Slot {
+      at == slot.offset and (slot == marks.spare) == (io.File.write_at.calls.size == 0)
+    }
+}
+
 spec fn is_all_synced() -> Bool {
   (after io.File.resize returned _ { io.File.sync returned _ })
     and after io.File.write_at returned _ { io.File.sync returned _ }
 }
 
-spec fn is_all_locked() -> Bool {
+spec fn is_locked_since_opening() -> Bool {
   after io.open_to_write returned _ { io.File.lock(shared: false) returned _ }
 }
 
@@ -41,6 +62,11 @@ spec fn is_freshly_checked() -> Bool {
   LogFolder.check returned _
     and (after io.Folder.sync returned _ { LogFolder.check returned _ })
     and after io.File.sync returned _ { LogFolder.check returned _ }
+}
+
+// Whether this many bytes take in all that may have been confirmed.
+spec fn keeps_confirmed(name: Str, size: Int) -> Bool {
+  keeps_every_batch(name, size) and covers_a_lost_mark(name, size)
 }
 
 // Whether this many bytes take in every whole batch that the file has.
@@ -72,7 +98,7 @@ spec fn covers_a_lost_mark(name: Str, size: Int) -> Bool {
 pub fn recover(folder: LogFolder, visit: fn(Position, Lift)) -> Recovered {
   // No other writer can have the file, by any name, from before it's checked.
   claim before mend(_, log, _) {
-    is_all_locked() and log.file.name == log_folder.file_in(folder.path).display()
+    is_locked_since_opening() and log.file.name == log_folder.file_in(folder.path).display()
   }
 
   claim mend.calls.size <= 1
@@ -96,21 +122,10 @@ pub fn recover(folder: LogFolder, visit: fn(Position, Lift)) -> Recovered {
   Recovered { file: take log.file, end, report }
 }
 
+// Checks the whole log, and leaves it with just its whole batches, synced and marked. Returns where
+// those end. If it takes a copy to do that, `log` becomes the copy.
 fn mend(folder: LogFolder, edit log: LogFile, visit: fn(Position, Lift)) -> (Boundary, Report) {
-  // The harm: it never goes on to cut, mark or report a log without seeing that it's still there.
-  claim before io.File.resize(_, _) { is_freshly_checked() }
-  claim before io.File.write_at(_, _, _) { is_freshly_checked() }
-  claim if succeeds { is_freshly_checked() }
-
-  // Nothing is changed until confirmed history has been checked, and none of that is cut off.
-  claim before io.File.resize(_, size) {
-    any history.read_confirmed(_, synced, _) returned _ { size >= synced.offset }
-  }
-
-  claim before io.File.write_at(_, _, _) { history.read_confirmed returned _ }
-  claim before replace_with_copy(_, _, _, _) { history.read_confirmed returned _ }
-
-  // Both checks are of this file, and go by its own marks.
+  // It checks this file, by the file's own marks, before and after the mark.
   claim history.read_marks.calls.size <= 1
   claim before history.read_marks(file) { file.name == old log.file.name }
   claim before history.read_confirmed(file, synced, _) {
@@ -121,59 +136,54 @@ fn mend(folder: LogFolder, edit log: LogFile, visit: fn(Position, Lift)) -> (Bou
     file.name == old log.file.name and is_the_mark(synced)
   }
 
-  // The file is only copied or cut at the end of its whole batches, as found since it last changed.
+  // Only then does it copy or cut the file, at the end of the whole batches as last found. A
+  // damaged file isn't cut or marked.
   claim before replace_with_copy(_, copied, synced, end) {
-    copied.file.name == old log.file.name and is_the_mark(synced) and is_the_end(end)
+    history.read_confirmed returned _
+      and copied.file.name == old log.file.name
+      and is_the_mark(synced)
+      and is_the_end(end)
   }
 
   claim before io.File.resize(_, size) {
-    last history.end_of_whole_batches returned end
+    (any history.read_confirmed(_, synced, _) returned _ { size >= synced.offset })
+      and last history.end_of_whole_batches returned end
       and size == end.offset
       and after replace_with_copy returned _ { history.end_of_whole_batches returned _ }
-  }
-
-  // The harm: no whole batch, which may have been confirmed, is left out of the copy or cut off.
-  claim before replace_with_copy(_, _, _, end) { keeps_every_batch(old log.file.name, end.offset) }
-  claim before io.File.resize(_, size) {
-    replace_with_copy called or keeps_every_batch(old log.file.name, size)
-  }
-
-  // Nor is a batch, whole or not, that may only lack a mark because the mark was damaged.
-  claim before replace_with_copy(_, _, _, end) { covers_a_lost_mark(old log.file.name, end.offset) }
-  claim before io.File.resize(_, size) {
-    replace_with_copy called or covers_a_lost_mark(old log.file.name, size)
-  }
-
-  // A batch after the mark may be one whose sync failed, so it's never marked where it lies.
-  claim before io.File.write_at(_, _, _) {
-    replace_with_copy returned _
-      or every history.end_of_whole_batches(_, synced, _) returned end { end == synced }
-  }
-
-  // The end is written to the spare slot and then to the other, each time with all before it
-  // synced.
-  claim before io.File.write_at(_, at, data) {
-    io.Folder.sync returned _
-      and io.File.resize returned _
-      and is_all_synced()
-      and layout.decode_mark(data) is some(mark)
-      and is_the_end(mark)
-      and last history.read_marks returned marks
-      and any slot: layout.Slot {
-        at == slot.offset and (slot == marks.spare) == (io.File.write_at.calls.size == 0)
-      }
-  }
-
-  claim if succeeds {
-    io.File.write_at.calls.size == 2
-      and is_all_synced()
-      and is_the_end(result.0)
-      and result.1.lift_count == result.0.lift_count
   }
 
   claim if fails history.Damage(_) {
     io.File.resize never called and io.File.write_at never called
   }
+
+  // The harm: nothing that may have been confirmed is left out of the copy or cut off.
+  claim before replace_with_copy(_, _, _, end) { keeps_confirmed(old log.file.name, end.offset) }
+  claim before io.File.resize(_, size) {
+    replace_with_copy called or keeps_confirmed(old log.file.name, size)
+  }
+
+  // After the cut, it marks the end in both slots, and succeeds once that's synced. A batch after
+  // the mark may be one whose sync failed, so it's never marked where it lies.
+  claim before io.File.write_at(_, at, data) {
+    io.Folder.sync returned _
+      and io.File.resize returned _
+      and is_all_synced()
+      and is_the_next_mark(at, data)
+  }
+
+  claim before io.File.write_at(_, _, _) {
+    replace_with_copy returned _
+      or every history.end_of_whole_batches(_, synced, _) returned end { end == synced }
+  }
+
+  claim if succeeds {
+    io.File.write_at.calls.size == 2 and is_all_synced() and is_the_end(result.0)
+  }
+
+  // The harm: it never goes on to cut, mark or report a log without seeing that it's still there.
+  claim before io.File.resize(_, _) { is_freshly_checked() }
+  claim before io.File.write_at(_, _, _) { is_freshly_checked() }
+  claim if succeeds { is_freshly_checked() }
 
   claim never uses files except [
     files.read,
@@ -186,7 +196,6 @@ fn mend(folder: LogFolder, edit log: LogFile, visit: fn(Position, Lift)) -> (Bou
 
   marks = history.read_marks(log.file)
   bytes_after_mark = history.read_confirmed(log.file, marks.synced, visit)
-
   var end = history.check_after_mark(log.file, marks, bytes_after_mark, (_, _) => {})
   prove every contents: List<u8> {
     every other: Boundary {
@@ -200,7 +209,7 @@ fn mend(folder: LogFolder, edit log: LogFile, visit: fn(Position, Lift)) -> (Bou
   }
 
   if end != marks.synced or marks.has_unreadable {
-    log = LogFile { file: replace_with_copy(folder, log, marks.synced, end), size: end.offset }
+    log = replace_with_copy(folder, log, marks.synced, end)
 
     // The system may have forgotten unsynced bytes while they were copied, so look again. Only now
     // is it known which lifts after the mark are kept.
@@ -212,38 +221,34 @@ fn mend(folder: LogFolder, edit log: LogFile, visit: fn(Position, Lift)) -> (Bou
   // An earlier run may have been killed after it made the file, and before it synced the name.
   folder.held.sync()
 
+  drop_tail(folder, edit log, end)
+  write_both_marks(folder, log, marks.spare, end)
   folder.check(log)
-  log.modified = none
-  log.file.resize(end.offset)
-  log.size = end.offset
-  log.file.sync()
+  (end, Report.new(marks, bytes_after_mark, end))
+}
 
-  // A mark that reads back may be one whose sync failed, so both are written again. Each is synced
-  // before the other is touched.
+fn drop_tail(folder: LogFolder, edit log: LogFile, end: Boundary) {
+  folder.check(log)
+  log.cut(end.offset)
+  log.file.sync()
+}
+
+// A mark that reads back may be one whose sync failed, so both are written again. Each is synced
+// before the other is touched.
+fn write_both_marks(folder: LogFolder, log: LogFile, spare: layout.Slot, end: Boundary) {
   proof layout.a_mark_reads_back(end)
-  for slot in [marks.spare, marks.spare.other()] {
+  for slot in [spare, spare.other()] {
     folder.check(log)
     log.file.write_at(slot.offset, layout.encode_mark(end))
     log.file.sync()
   }
-
-  folder.check(log)
-  report = Report {
-    lift_count: end.lift_count,
-    unmarked_lifts: end.lift_count - marks.synced.lift_count,
-    dropped_bytes: Size.of(bytes_after_mark - (end.offset - marks.synced.offset))
-      else panic("only the lock's holder adds bytes"),
-    has_mended_mark: marks.has_unreadable,
-  }
-
-  (end, report)
 }
 
 // A whole batch after the mark may have been confirmed, so it can't be cut off, even for a moment.
 // But it may also be one whose sync failed. That reads back from memory though it isn't on the
 // disk, and neither another sync nor writing it again would put it there. Only a new file is safe
 // in both cases. It also has two good marks, so that one is left if the other is torn.
-fn replace_with_copy(folder: LogFolder, log: LogFile, synced: Boundary, end: Boundary) -> io.File {
+fn replace_with_copy(folder: LogFolder, log: LogFile, synced: Boundary, end: Boundary) -> LogFile {
   // The file is only replaced by one whole copy, all of which has been synced.
   claim write_copy.calls.size <= 1
   claim before write_copy(from, mark, upto, _) {
@@ -253,12 +258,13 @@ fn replace_with_copy(folder: LogFolder, log: LogFile, synced: Boundary, end: Bou
   claim before Disk.publish(_, _, _) { write_copy returned _ and io.File.sync returned _ }
   claim before io.File.sync(_) { write_copy returned _ }
   claim if succeeds {
-    Disk.publish returned :done and write_copy returned _ and result.name == log.file.name
+    Disk.publish returned :done and write_copy returned _ and result.file.name == log.file.name
   }
 
   claim never uses files except [files.read, LogFolder.replace_log]
 
-  folder.replace_log(log, add => write_copy(log.file, synced, end, add))
+  file = folder.replace_log(log, add => write_copy(log.file, synced, end, add))
+  LogFile { file, size: end.offset }
 }
 
 // Passes `add` a log that has the mark `synced`, and the file's batches up to `end`.

@@ -6,10 +6,6 @@ import ./layout { Slot }
 
 with Fs, Disk, FileInfo, FileControl = FakeDisk.new()
 
-fn report_of(lift_count: Size) -> Report {
-  Report { lift_count, unmarked_lifts: 0, dropped_bytes: 0, has_mended_mark: false }
-}
-
 // Recovers a sample log, and checks that the lifts that were passed on are just those that it kept.
 fn recover_log() -> Recovered {
   var seen = List<Lift>()
@@ -20,6 +16,11 @@ fn recover_log() -> Recovered {
 
   expect seen == lift_range(1, recovered.end.lift_count)
   recovered
+}
+
+fn expect_recovery(lift_count: Size, report: Report) {
+  recovered = recover_log()
+  expect recovered.end.lift_count == lift_count and recovered.report == report
 }
 
 fn batches_in(log: [u8]) -> [u8] { log[layout.start.offset..] }
@@ -35,7 +36,7 @@ fn expect_settled(expected: helpers.SampleLog) {
 test "a sound log keeps its lifts" {
   log = sample_log([2, 1], marked: 2)
   io.save("lifts.log", log.bytes)
-  expect recover_log().report == report_of(3)
+  expect_recovery(lift_count: 3, report: Report {})
   expect_settled(log)
 }
 
@@ -43,14 +44,14 @@ test "an unfinished tail is dropped" {
   log = sample_log([2, 3], marked: 1)
   torn_size = each(1, layout.header_size, layout.header_size + 5)
   io.save("lifts.log", log.bytes[..log.boundaries[1].offset + torn_size])
-  expect recover_log().report == Report { ..report_of(2), dropped_bytes: torn_size }
+  expect_recovery(lift_count: 2, report: Report { dropped_bytes: torn_size })
   expect_settled(sample_log([2], marked: 1))
 }
 
 test "a whole batch whose mark was lost is kept" {
   log = sample_log([2, 3], marked: 1)
   io.save("lifts.log", log.bytes + [7, 7, 7])
-  expect recover_log().report == Report { ..report_of(5), unmarked_lifts: 3, dropped_bytes: 3 }
+  expect_recovery(lift_count: 5, report: Report { unmarked_lifts: 3, dropped_bytes: 3 })
   expect_settled(log)
 }
 
@@ -64,14 +65,15 @@ test "a batch whose sync failed isn't marked until it's really on the disk" {
   expect file.sync() fails _
   expect Disk.has_lost_writes()
 
-  expect recover_log().report.lift_count == 602
+  expect recover_log().end.lift_count == 602
   expect_settled(log)
 }
 
 test "an unreadable mark is written again" {
   log = sample_log([2, 1], marked: 2)
   io.save("lifts.log", with_byte_changed(log.bytes, each(Slot.all).offset))
-  expect recover_log().report is Report { lift_count: 3, has_mended_mark: true, .. }
+  recovered = recover_log()
+  expect recovered.end.lift_count == 3 and recovered.report.has_mended_mark
   expect_settled(log)
 }
 
@@ -109,7 +111,7 @@ test "a disk error at any step of recovery is made good by the next one" {
   _ = recover_log() catch io.Error(_) {}
   Fs.failing_changes = []
 
-  expect recover_log().report.lift_count == 5
+  expect recover_log().end.lift_count == 5
   expect_settled(log)
 }
 
@@ -125,7 +127,7 @@ test "a power cut at any step of recovery loses nothing" {
   _ = recover_log() catch io.Error(_) {}
   Disk.restart(each(0..8))
 
-  expect recover_log().report.lift_count == 5
+  expect recover_log().end.lift_count == 5
   expect_settled(log)
 }
 
@@ -139,7 +141,7 @@ test "the tests above try every step of recovery" {
 test "a copy that takes many reads is faithful" {
   log = sample_log([9000, 9000, 2], marked: 2)
   io.save("lifts.log", log.bytes + [7, 7, 7])
-  expect recover_log().report == Report { ..report_of(18_002), unmarked_lifts: 2, dropped_bytes: 3 }
+  expect_recovery(lift_count: 18_002, report: Report { unmarked_lifts: 2, dropped_bytes: 3 })
   expect_settled(log)
 }
 
@@ -160,7 +162,7 @@ test "a file that has lost its end since it was checked isn't replaced by a shor
 test "a disk that can't sync a folder doesn't stop recovery" {
   Disk.can_sync_folders = false
   io.save("lifts.log", sample_log([2, 3], marked: each(1, 2)).bytes)
-  expect recover_log().report.lift_count == 5
+  expect recover_log().end.lift_count == 5
 }
 
 test "a log that takes the place of the one being recovered isn't overwritten" {
