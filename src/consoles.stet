@@ -76,9 +76,9 @@ fn commit_and_report(job: Job) {
     == if group_commit.commit returned :done(:repeat(_)) { 1 } else { 0 }
 
   match group_commit.commit(job.lift) {
-    :done(:saved(position)) => Console.print("{position},{job.lift.line()}")
+    :done(:saved(position)) => Console.print(job.lift.line_at(position))
     :done(:repeat(position)) => {
-      Console.print("{position},{job.lift.line()}")
+      Console.print(job.lift.line_at(position))
       Tally.add_repeat()
     }
     :done(:conflict(position)) =>

@@ -66,3 +66,6 @@ pub fn Lift.line(self) -> Text {
     none => "{@crane},{@load_kg},{time.format(@at)}"
   }
 }
+
+// The line that `append` and `read` print for a lift at this position in the log.
+pub fn Lift.line_at(self, position: Int) -> Text { "{position},{@line()}" }

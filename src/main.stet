@@ -91,54 +91,38 @@ fn append(folder: Path, writers: WriterCount) -> u8 {
   io.report(exit_unconfirmed, "liftlog: lines not confirmed: {unconfirmed}")
 }
 
-fn print_lifts(folder: Path) -> u8 {
-  claim never uses files except [files.read]
+// A reading exits with 4 just when lifts may be missing, and otherwise with 0.
+spec fn is_the_exit_code(code: u8) -> Bool {
+  code == if reader.read returned :maybe_lifts(_) { 4 } else { 0 }
+}
 
-  // The harm: with no sign of a writer, it never exits with 0 while a whole batch, which may have
-  // been confirmed, has a lift that wasn't shown.
-  claim every contents: List<u8> {
+// The harm: with no sign of a writer, a reading never exits with 0 while a whole batch, which may
+// have been confirmed, has a lift that wasn't shown or counted.
+spec fn hides_no_lift(folder: Path, exit_code: u8) -> Bool {
+  every contents: List<u8> {
     every end: Boundary {
-      if succeeds
-          and result == 0
+      if exit_code == 0
           and io.holds(log_folder.file_in(folder).display(), contents)
           and is_whole(contents, layout.start, end) {
         history.pass_on.calls.size >= end.lift_count or Disk.is_locked returned :locked
       }
     }
   }
+}
 
-  // It exits with 4 just when lifts may be missing, and otherwise with 0.
-  claim if succeeds {
-    result == if reader.read returned :maybe_lifts(_) { 4 } else { 0 }
-  }
+fn print_lifts(folder: Path) -> u8 {
+  claim never uses files except [files.read]
+  claim if succeeds { is_the_exit_code(result) and hides_no_lift(folder, result) }
 
-  report_remainder(
-    reader.read(folder, (position, lift) => Console.print("{position},{lift.line()}"))
-  )
+  remainder = reader.read(folder, (position, lift) => Console.print(lift.line_at(position)))
+  report_remainder(remainder)
 }
 
 fn print_gaps(folder: Path, since: Moment?) -> u8 {
   // On damage it prints nothing, since it would call saved lifts missing.
   claim before Console.print(_) { reader.read returned _ }
   claim never uses files except [files.read]
-
-  // The harm: with no sign of a writer, it never exits with 0 while a whole batch, which may have
-  // been confirmed, has a lift that wasn't counted.
-  claim every contents: List<u8> {
-    every end: Boundary {
-      if succeeds
-          and result == 0
-          and io.holds(log_folder.file_in(folder).display(), contents)
-          and is_whole(contents, layout.start, end) {
-        history.pass_on.calls.size >= end.lift_count or Disk.is_locked returned :locked
-      }
-    }
-  }
-
-  // It exits with 4 just when lifts may be missing, and otherwise with 0.
-  claim if succeeds {
-    result == if reader.read returned :maybe_lifts(_) { 4 } else { 0 }
-  }
+  claim if succeeds { is_the_exit_code(result) and hides_no_lift(folder, result) }
 
   var survey = gaps.Survey.new(since)
   remainder = reader.read(folder, (_, lift) => survey.add(lift))
