@@ -21,13 +21,28 @@ fn lines(first: Size, last: Size) -> Text {
   lift_range(first, last).map(lift => "{lift.line()}\n").join("")
 }
 
-fn lines_with_numbers(numbers: [Size]) -> Text {
+// The input for lifts that have these numbers from their consoles.
+fn numbered_lines(numbers: [Size]) -> Text {
   numbers.map(number => "{numbered_lift(number).line()}\n").join("")
 }
 
 // The output for lifts `first` to `last`, when lift n is at position n.
-fn numbered(first: Size, last: Size) -> Text {
+fn with_positions(first: Size, last: Size) -> Text {
   lift_range(first, last).map(lift => "{lift.load_kg},{lift.line()}\n").join("")
+}
+
+// Starts `append` on a new log, and returns it, still running, once it has confirmed this line.
+fn start_writer(first_line: Str) -> scenarios.HostProcess {
+  writer = start_command("append site")
+  writer.type_text(first_line)
+  expect becomes_true(1s, () => writer.stdout() == "1,{first_line}")
+  writer
+}
+
+// How a command ends if it finds damage here, and has printed nothing.
+fn damage_report(at: layout.Boundary, problem: Str) -> CommandResult {
+  place = "after position {at.lift_count} (byte {at.offset})"
+  CommandResult { exit_code: 3, stderr: "liftlog: the log is damaged {place}: {problem}\n" }
 }
 
 test "each lift is confirmed with its position, and reads back" {
@@ -35,9 +50,9 @@ test "each lift is confirmed with its position, and reads back" {
     expect run_command("append site", input: "Tower 1,2500,2027-01-06T09:30:00+01:00\n")
       == CommandResult { stdout: "1,Tower 1,2500,2027-01-06T08:30:00.000Z\n" }
     expect run_command("append site --writers 1", input: lines(2, 4))
-      == CommandResult { stdout: numbered(2, 4) }
+      == CommandResult { stdout: with_positions(2, 4) }
     expect run_command("read site")
-      == CommandResult { stdout: "1,Tower 1,2500,2027-01-06T08:30:00.000Z\n{numbered(2, 4)}" }
+      == CommandResult { stdout: "1,Tower 1,2500,2027-01-06T08:30:00.000Z\n{with_positions(2, 4)}" }
   })
 }
 
@@ -60,7 +75,7 @@ test "a bad line is reported, and the others are saved" {
     expect run_command("append site -w 1", input: "{lines(1, 1)}\nT1,heavy,now\n{lines(2, 2)}")
       == CommandResult {
         exit_code: 1,
-        stdout: numbered(1, 2),
+        stdout: with_positions(1, 2),
         stderr: "liftlog: line 3: not saved: the load isn't a whole number of kilograms\n"
           + "liftlog: lines not confirmed: 1\n",
       }
@@ -69,10 +84,8 @@ test "a bad line is reported, and the others are saved" {
 
 test "a running writer confirms lifts as they come, and lets in readers but no other writer" {
   with_tool(() => {
-    writer = start_command("append site")
-    writer.type_text(lines(1, 1))
-    expect becomes_true(1s, () => writer.stdout() == numbered(1, 1))
-    expect run_command("read site") == CommandResult { stdout: numbered(1, 1) }
+    writer = start_writer(lines(1, 1))
+    expect run_command("read site") == CommandResult { stdout: with_positions(1, 1) }
 
     second = run_command("append site", input: lines(9, 9))
     expect second
@@ -80,50 +93,45 @@ test "a running writer confirms lifts as they come, and lets in readers but no o
 
     writer.type_text(lines(2, 2))
     writer.close_input()
-    expect writer.wait_for_exit(1s) == 0 and writer.stdout() == numbered(1, 2)
+    expect writer.wait_for_exit(1s) == 0 and writer.stdout() == with_positions(1, 2)
   })
 }
 
 test "damage is reported after the lifts before it, and nothing is added" {
   log = sample_log([2, 1, 1], marked: 3)
-  offset = log.boundaries[1].offset
-  damaged = with_byte_changed(log.bytes, offset + 30)
-  stderr =
-    "liftlog: the log is damaged after position 2 (byte {offset}): a batch's lifts are corrupt\n"
+  at = log.boundaries[1]
+  damaged = with_byte_changed(log.bytes, at.offset + 30)
+  report = damage_report(at, "a batch's lifts are corrupt")
   with_tool(() => {
     write_file(log_path, damaged)
-    expect run_command("read site")
-      == CommandResult { exit_code: 3, stdout: numbered(1, 2), stderr }
-    expect run_command("append site", input: lines(5, 5)) == CommandResult { exit_code: 3, stderr }
-    expect run_command("recover site") == CommandResult { exit_code: 3, stderr }
+    expect run_command("read site") == CommandResult { ..report, stdout: with_positions(1, 2) }
+    expect run_command("append site", input: lines(5, 5)) == report
+    expect run_command("recover site") == report
     expect read_file_bytes(log_path) == damaged
   })
 }
 
 test "read shows the lifts before damage that lies after the mark" {
   log = sample_log([1, 1, 1, 1], marked: 1)
-  offset = log.boundaries[2].offset
-  stderr =
-    "liftlog: the log is damaged after position 2 (byte {offset}): a batch's lifts are corrupt\n"
+  at = log.boundaries[2]
+  report = damage_report(at, "a batch's lifts are corrupt")
   with_tool(() => {
-    write_file(log_path, with_byte_changed(log.bytes, offset + 30))
-    expect run_command("recover site") == CommandResult { exit_code: 3, stderr }
-    expect run_command("read site")
-      == CommandResult { exit_code: 3, stdout: numbered(1, 2), stderr }
-    expect run_command("gaps site") == CommandResult { exit_code: 3, stderr }
+    write_file(log_path, with_byte_changed(log.bytes, at.offset + 30))
+    expect run_command("recover site") == report
+    expect run_command("read site") == CommandResult { ..report, stdout: with_positions(1, 2) }
+    expect run_command("gaps site") == report
   })
 }
 
 test "a corrupt header after the mark doesn't get the batches behind it dropped" {
   log = sample_log([2, 1, 3], marked: 1)
-  offset = log.boundaries[1].offset
-  damaged = with_byte_changed(log.bytes, offset + 8)
-  stderr =
-    "liftlog: the log is damaged after position 2 (byte {offset}): a batch's header is corrupt\n"
+  at = log.boundaries[1]
+  damaged = with_byte_changed(log.bytes, at.offset + 8)
+  report = damage_report(at, "a batch's header is corrupt")
   with_tool(() => {
     write_file(log_path, damaged)
-    expect run_command("recover site") == CommandResult { exit_code: 3, stderr }
-    expect run_command("append site", input: lines(7, 7)) == CommandResult { exit_code: 3, stderr }
+    expect run_command("recover site") == report
+    expect run_command("append site", input: lines(7, 7)) == report
     expect read_file_bytes(log_path) == damaged
   })
 }
@@ -131,12 +139,11 @@ test "a corrupt header after the mark doesn't get the batches behind it dropped"
 test "a confirmed batch isn't dropped because its mark is damaged too" {
   log = sample_log([2, 3], marked: 2)
   damaged = with_byte_changed(with_byte_changed(log.bytes, 0), log.bytes.size - 1)
-  stderr = "liftlog: the log is damaged after position 2 (byte {log.boundaries[1].offset}): "
-    + "a batch and one of the marks are both corrupt\n"
+  report = damage_report(log.boundaries[1], "a batch and one of the marks are both corrupt")
   with_tool(() => {
     write_file(log_path, damaged)
-    expect run_command("append site", input: lines(6, 6)) == CommandResult { exit_code: 3, stderr }
-    expect run_command("recover site") == CommandResult { exit_code: 3, stderr }
+    expect run_command("append site", input: lines(6, 6)) == report
+    expect run_command("recover site") == report
     expect read_file_bytes(log_path) == damaged
   })
 }
@@ -165,9 +172,9 @@ fn expect_readers_agree_with_recovery(bytes: [u8], marked_lifts: Size, marked_si
   recovered = run_command("recover site")
   if recovered.exit_code == 3 {
     position = recovered.stderr.words().get(7)?.to_int() else panic("it names a position")
-    expect shown == CommandResult { ..recovered, stdout: numbered(1, position) }
+    expect shown == CommandResult { ..recovered, stdout: with_positions(1, position) }
   } else {
-    expect recovered.exit_code == 0 and shown.stdout == numbered(1, marked_lifts)
+    expect recovered.exit_code == 0 and shown.stdout == with_positions(1, marked_lifts)
     expect shown.exit_code == if bytes.size == marked_size { 0 } else { 4 }
   }
 }
@@ -227,7 +234,7 @@ test "wherever in a reading a writer recovers and commits, a sound log isn't cal
         _ => main_host()
           .run_function(() => visit_as_writer(folder, batches) catch error { panic("{error}") }),
       )
-      expect shown.exit_code is 0 | 4 and shown.stdout.starts_with(numbered(1, 2))
+      expect shown.exit_code is 0 | 4 and shown.stdout.starts_with(with_positions(1, 2))
       expect run_command("read {folder}").stdout.starts_with(shown.stdout)
       if visited is none { return }
     }
@@ -243,7 +250,7 @@ test "read points out what follows the mark, and recover says what it did with i
     write_file(log_path, with_byte_changed(log.bytes, 0) + [0; 5])
     expect run_command("read site") == CommandResult {
       exit_code: 4,
-      stdout: numbered(1, 2),
+      stdout: with_positions(1, 2),
       stderr: "liftlog: {tail_size} more bytes aren't shown, so lifts may be missing: run recover\n",
     }
 
@@ -255,7 +262,7 @@ test "read points out what follows the mark, and recover says what it did with i
     }
 
     expect run_command("recover site") == CommandResult { stdout: "lifts in the log: 5\n" }
-    expect run_command("read site") == CommandResult { stdout: numbered(1, 5) }
+    expect run_command("read site") == CommandResult { stdout: with_positions(1, 5) }
   })
 }
 
@@ -281,14 +288,14 @@ test "whatever became of the marks, read exits with 0 just when it has shown all
   with_tool(() => {
     write_file(log_path, bytes)
     shown = run_command("read site")
-    expect shown.stdout == numbered(1, readable.max() else 0)
+    expect shown.stdout == with_positions(1, readable.max() else 0)
     expect read_file_bytes(log_path) == bytes
     if readable.is_empty() {
       expect shown.exit_code == 3
     } else if readable == [6] and bytes.size > log.bytes.size {
       // The mark that can't be read may have covered the stray byte.
       expect shown.exit_code == 3 and shown.stderr == run_command("recover site").stderr
-    } else if shown.stdout == numbered(1, 6) and bytes.size == log.bytes.size {
+    } else if shown.stdout == with_positions(1, 6) and bytes.size == log.bytes.size {
       expect shown.exit_code == 0 and shown.stderr == ""
     } else {
       expect shown.exit_code == 4 and shown.stderr.contains("lifts may be missing")
@@ -298,11 +305,9 @@ test "whatever became of the marks, read exits with 0 just when it has shown all
 
 test "bytes past the mark are work in progress while a writer has the log and both marks are good" {
   with_tool(() => {
-    writer = start_command("append site")
-    writer.type_text(lines(1, 1))
-    expect becomes_true(1s, () => writer.stdout() == numbered(1, 1))
+    writer = start_writer(lines(1, 1))
     main_host().edit_disk(disk => disk.files[log_path].extend([7, 7, 7]))
-    expect run_command("read site") == CommandResult { stdout: numbered(1, 1) }
+    expect run_command("read site") == CommandResult { stdout: with_positions(1, 1) }
 
     if each(true, false) {
       writer.close_input()
@@ -313,7 +318,7 @@ test "bytes past the mark are work in progress while a writer has the log and bo
 
     expect run_command("read site") == CommandResult {
       exit_code: 4,
-      stdout: numbered(1, 1),
+      stdout: with_positions(1, 1),
       stderr: "liftlog: 3 more bytes aren't shown, so lifts may be missing: run recover\n",
     }
   })
@@ -321,16 +326,14 @@ test "bytes past the mark are work in progress while a writer has the log and bo
 
 test "after a failed sync, a writer refuses every line until it's started again" {
   with_tool(() => {
-    writer = start_command("append site")
-    writer.type_text(lines(1, 1))
-    expect becomes_true(1s, () => writer.stdout() == numbered(1, 1))
+    writer = start_writer(lines(1, 1))
 
     main_host().edit_disk(disk => disk.failing_syncs = 1)
     writer.type_text(lines(7, 8))
     expect becomes_true(1s, () => writer.stderr().contains("line 3"))
     writer.type_text(lines(9, 9))
     writer.close_input()
-    expect writer.wait_for_exit(1s) == 1 and writer.stdout() == numbered(1, 1)
+    expect writer.wait_for_exit(1s) == 1 and writer.stdout() == with_positions(1, 1)
     expect writer.stderr().lines() == [
       `liftlog: line 2: not saved: "site/lifts.log": the system reported an error`,
       `liftlog: line 3: not saved: "site/lifts.log": the system reported an error`,
@@ -339,8 +342,8 @@ test "after a failed sync, a writer refuses every line until it's started again"
     ]
 
     expect run_command("append site", input: lines(2, 2))
-      == CommandResult { stdout: numbered(2, 2) }
-    expect run_command("read site") == CommandResult { stdout: numbered(1, 2) }
+      == CommandResult { stdout: with_positions(2, 2) }
+    expect run_command("read site") == CommandResult { stdout: with_positions(1, 2) }
   })
 }
 
@@ -396,7 +399,7 @@ test "whatever fails during recovery, running it again finishes the job" {
     expect run_command("recover site").stdout == "lifts in the log: 5\n"
 
     power_loss()
-    expect run_command("read site") == CommandResult { stdout: numbered(1, 5) }
+    expect run_command("read site") == CommandResult { stdout: with_positions(1, 5) }
   })
 }
 
@@ -445,7 +448,7 @@ fn fates_of_other_log(command: Str, log: [u8], replacement: Replacement) -> List
       expect answer == refusal or answer.exit_code == 0
       fates.push(if answer == refusal { :refused } else { :unseen })
     } else {
-      is_whole = run_command("read {folder}") == CommandResult { stdout: numbered(1, 6) }
+      is_whole = run_command("read {folder}") == CommandResult { stdout: with_positions(1, 6) }
       fates.push(if is_whole and answer.exit_code == 0 { :recovered } else { :harmed })
     }
   }
@@ -653,7 +656,7 @@ test "a numbered lift is saved once, however it's spelled and whenever it's sent
 }
 
 test "whatever fails during an append, sending everything again saves each numbered lift once" {
-  input = lines_with_numbers([1, 1, 2, 3, 2, 4])
+  input = numbered_lines([1, 1, 2, 3, 2, 4])
   with_tool(() => {
     first = simulate(() => run_command("append site -w 2", input))
     second = run_command("append site -w 3", input)
@@ -670,9 +673,9 @@ test "gaps covers what read shows, with read's warnings and exit codes, but is s
   with_tool(() => {
     expect run_command("gaps site") == run_command("read site")
     expect gaps_since("2027-01-01T00:00:00Z") == run_command("read site")
-    expect run_command("append site", input: lines_with_numbers([3, 9])).exit_code == 0
+    expect run_command("append site", input: numbered_lines([3, 9])).exit_code == 0
     some(earlier) = read_file_bytes(log_path) else panic("append makes the log")
-    expect run_command("append site", input: lines_with_numbers([6])).exit_code == 0
+    expect run_command("append site", input: numbered_lines([6])).exit_code == 0
     some(whole) = read_file_bytes(log_path) else panic("append keeps the log")
 
     (bytes, exit_code, stdout) = each(
@@ -692,9 +695,7 @@ test "gaps covers what read shows, with read's warnings and exit codes, but is s
 
 test "gaps runs beside a writer, and takes bytes past the mark for its work in progress" {
   with_tool(() => {
-    writer = start_command("append site")
-    writer.type_text(lines_with_numbers([3]))
-    expect becomes_true(1s, () => writer.stdout() != "")
+    _writer = start_writer(numbered_lines([3]))
     main_host().edit_disk(disk => disk.files[log_path].extend([7, 7, 7]))
     expect run_command("gaps site") == CommandResult { stdout: "T0,3,3,\n" }
     expect gaps_since("2027-01-01T00:00:00Z") == CommandResult { stdout: "T0,3,3,\n" }
@@ -773,15 +774,14 @@ test "--since refuses the times that a lift does" {
     "",
   )
   with_tool(() => {
-    expect run_command("append site", input: "{lines_with_numbers([3])}T,#1,5,{time}").exit_code
-      == 1
+    expect run_command("append site", input: "{numbered_lines([3])}T,#1,5,{time}").exit_code == 1
     expect_since_refused(gaps_since(time))
   })
 }
 
 test "--since needs a time, and only gaps takes it" {
   with_tool(() => {
-    expect run_command("append site", input: lines_with_numbers([3])).exit_code == 0
+    expect run_command("append site", input: numbered_lines([3])).exit_code == 0
     expect_since_refused(run_command("gaps site --since"))
     expect_since_refused(run_command("gaps --since site"))
     for command in ["append", "read", "recover"] {
