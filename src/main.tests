@@ -31,6 +31,18 @@ fn with_positions(first: Size, last: Size) -> Text {
   lift_range(first, last).map(lift => "{lift.load_kg},{lift.line()}\n").join("")
 }
 
+// Runs the scene on a log that has the first lifts of `shown`, which is what `read` prints for a
+// whole log. Then checks that it has grown to just the first `lifts_after` of them.
+fn with_part_of(shown: Str, lifts_before: Size, lifts_after: Size, scene: fn()) {
+  shown_lines = shown.lines().map(line => "{line}\n")
+  input = shown_lines[..lifts_before].filter_map(line => line.cut(',').1).join("")
+  with_tool(() => {
+    if lifts_before > 0 { expect run_command("append site -w 1", input).exit_code == 0 }
+    scene()
+    expect run_command("read site") == CommandResult { stdout: shown_lines[..lifts_after].join("") }
+  })
+}
+
 // Starts `append` on a new log, and returns it, still running, once it has confirmed this line.
 fn start_writer(first_line: Str) -> scenarios.HostProcess {
   writer = start_command("append site")
@@ -530,7 +542,25 @@ test "a log that was moved aside is missing" {
   })
 }
 
-fn send_both_kinds() {
+// What `read` shows for a log of lifts with and without numbers.
+const mixed_log: Str = """
+  1,Tower 1,#1,2500,2027-01-06T08:30:00.000Z
+  2,Crawler,#1,800,2027-01-06T08:31:00.000Z
+  3,Tower 1,2500,2027-01-06T08:30:00.000Z
+  4,Tower 1,#9,1200,2027-01-06T09:10:00.000Z
+  5,Tower 1,2500,2027-01-06T08:30:00.000Z
+  6,Tower 1,#2,2500,2027-01-06T08:30:00.000Z
+  7,Tower 1,#7,300,2027-01-06T09:00:00.000Z
+  8,tower 1,#9,1250,2027-01-06T09:10:00.000Z
+  9,Tower 1,#6,450,2027-01-06T08:55:00.000Z
+  10,Tower 10,#18446744073709551615,5,2027-01-06T10:00:00.000Z
+  11,Tower 10,#0,5,2027-01-06T10:01:00.000Z
+  12,Crawler,#4,5,2027-01-06T10:02:00.000Z
+  13,#3,5,2027-01-06T10:03:00.000Z
+
+  """
+
+test "a numbered lift is saved once however it's spelled, and any other each time" {
   input = """
     Tower 1,#1,2500,2027-01-06T08:30:00Z
     Crawler,#1,800,2027-01-06T08:31:00Z
@@ -552,17 +582,21 @@ fn send_both_kinds() {
 
     """
   stderr = "liftlog: repeats: 1\n"
-  expect run_command("append site -w 1", input) == CommandResult { stdout, stderr }
+  with_part_of(mixed_log, lifts_before: 0, lifts_after: 6, () => {
+    expect run_command("append site -w 1", input) == CommandResult { stdout, stderr }
+  })
 }
 
-fn send_copies_together() {
+test "copies that arrive together are saved once" {
   input = "Tower 1,#7,300,2027-01-06T09:00:00Z\n".repeat(5)
   stdout = "7,Tower 1,#7,300,2027-01-06T09:00:00.000Z\n".repeat(5)
   stderr = "liftlog: repeats: 4\n"
-  expect run_command("append site -w 8", input) == CommandResult { stdout, stderr }
+  with_part_of(mixed_log, lifts_before: 6, lifts_after: 7, () => {
+    expect run_command("append site -w 8", input) == CommandResult { stdout, stderr }
+  })
 }
 
-fn send_conflicts() {
+test "a later run tells repeats from conflicts, and saves neither" {
   input = """
     Tower 1,#9,1250,2027-01-06T09:10:00Z
     Crawler,#1,800,2027-01-06T08:31:00.000001Z
@@ -584,10 +618,12 @@ fn send_conflicts() {
     liftlog: lines not confirmed: 2
 
     """
-  expect run_command("append site -w 1", input) == CommandResult { exit_code: 1, stdout, stderr }
+  with_part_of(mixed_log, lifts_before: 7, lifts_after: 9, () => {
+    expect run_command("append site -w 1", input) == CommandResult { exit_code: 1, stdout, stderr }
+  })
 }
 
-fn send_odd_numbers() {
+test "a number is a # and digits that fit in 64 bits, in the second of four fields" {
   input = """
     Tower 1,2,500,2027-01-06T10:00:00Z
     Tower 1,#,5,2027-01-06T10:00:00Z
@@ -618,39 +654,18 @@ fn send_odd_numbers() {
     liftlog: lines not confirmed: 6
 
     """
-  expect run_command("append site -w 1", input) == CommandResult { exit_code: 1, stdout, stderr }
+  with_part_of(mixed_log, lifts_before: 9, lifts_after: 13, () => {
+    expect run_command("append site -w 1", input) == CommandResult { exit_code: 1, stdout, stderr }
+  })
 }
 
-test "a numbered lift is saved once, however it's spelled and whenever it's sent again" {
-  stdout = """
-    1,Tower 1,#1,2500,2027-01-06T08:30:00.000Z
-    2,Crawler,#1,800,2027-01-06T08:31:00.000Z
-    3,Tower 1,2500,2027-01-06T08:30:00.000Z
-    4,Tower 1,#9,1200,2027-01-06T09:10:00.000Z
-    5,Tower 1,2500,2027-01-06T08:30:00.000Z
-    6,Tower 1,#2,2500,2027-01-06T08:30:00.000Z
-    7,Tower 1,#7,300,2027-01-06T09:00:00.000Z
-    8,tower 1,#9,1250,2027-01-06T09:10:00.000Z
-    9,Tower 1,#6,450,2027-01-06T08:55:00.000Z
-    10,Tower 10,#18446744073709551615,5,2027-01-06T10:00:00.000Z
-    11,Tower 10,#0,5,2027-01-06T10:01:00.000Z
-    12,Crawler,#4,5,2027-01-06T10:02:00.000Z
-    13,#3,5,2027-01-06T10:03:00.000Z
-
-    """
-  with_tool(() => {
-    send_both_kinds()
-    send_copies_together()
-    send_conflicts()
-    send_odd_numbers()
-    expect run_command("read site") == CommandResult { stdout }
-    expect run_command("gaps site") == CommandResult {
-      stdout: "Crawler,1,4,2-3\n"
-        + "Tower 1,1,9,3-5 8\n"
-        + "Tower 10,0,18446744073709551615,1-18446744073709551614\n"
-        + "tower 1,9,9,\n",
-    }
-
+test "gaps and recover cover a log of lifts with and without numbers" {
+  stdout = "Crawler,1,4,2-3\n"
+    + "Tower 1,1,9,3-5 8\n"
+    + "Tower 10,0,18446744073709551615,1-18446744073709551614\n"
+    + "tower 1,9,9,\n"
+  with_part_of(mixed_log, lifts_before: 13, lifts_after: 13, () => {
+    expect run_command("gaps site") == CommandResult { stdout }
     expect run_command("recover site") == CommandResult { stdout: "lifts in the log: 13\n" }
   })
 }
@@ -790,13 +805,20 @@ test "--since needs a time, and only gaps takes it" {
   })
 }
 
-fn send_byte_order_marks() {
-  twice = "\u{feff}A,#2,5,2027-01-06T08:30:00Z\n".repeat(2)
-  expect run_command("append site -w 1", input: twice) == CommandResult {
-    stdout: "1,A,#2,5,2027-01-06T08:30:00.000Z\n".repeat(2),
-    stderr: "liftlog: repeats: 1\n",
-  }
+// What `read` shows for a log that was sent files with byte-order marks.
+const joined_files_log: Str = """
+  1,A,#2,5,2027-01-06T08:30:00.000Z
+  2,A,#1,700,2027-01-06T08:20:00.000Z
+  3,A,#3,900,2027-01-06T08:40:00.000Z
+  4,A,#5,450,2027-01-06T08:50:00.000Z
+  5,Crawler,800,2027-01-06T08:51:00.000Z
+  6,A,#6,300,2027-01-06T08:55:00.000Z
+  7,A\u{feff}B,#1,5,2027-01-06T08:56:00.000Z
 
+  """
+
+test "byte-order marks are dropped from the start of each line" {
+  twice = "\u{feff}A,#2,5,2027-01-06T08:30:00Z\n".repeat(2)
   input = """
     A,#1,700,2027-01-06T08:20:00Z
     \u{feff}A,#3,900,2027-01-06T08:40:00Z
@@ -813,22 +835,22 @@ fn send_byte_order_marks() {
     5,Crawler,800,2027-01-06T08:51:00.000Z
 
     """
-  expect run_command("append site -w 1", input) == CommandResult { stdout }
+  with_part_of(joined_files_log, lifts_before: 0, lifts_after: 5, () => {
+    expect run_command("append site -w 1", input: twice) == CommandResult {
+      stdout: "1,A,#2,5,2027-01-06T08:30:00.000Z\n".repeat(2),
+      stderr: "liftlog: repeats: 1\n",
+    }
+
+    expect run_command("append site -w 1", input) == CommandResult { stdout }
+  })
 }
 
-fn send_byte_order_marks_with_mistakes() {
+test "byte-order marks hide no mistake, and are kept anywhere but at a line's start" {
   conflicting = """
     \u{feff}\u{feff}A,#6,300,2027-01-06T08:55:00Z
     \u{feff}A,#3,950,2027-01-06T08:40:00Z
 
     """
-  expect run_command("append site -w 1", input: conflicting) == CommandResult {
-    exit_code: 1,
-    stdout: "6,A,#6,300,2027-01-06T08:55:00.000Z\n",
-    stderr: "liftlog: line 2: not saved: conflicts with position 3\n"
-      + "liftlog: lines not confirmed: 1\n",
-  }
-
   input = """
     A\u{feff}B,#1,5,2027-01-06T08:56:00Z
     \u{feff},#1,5,2027-01-06T08:57:00Z
@@ -842,25 +864,21 @@ fn send_byte_order_marks_with_mistakes() {
     liftlog: lines not confirmed: 2
 
     """
-  expect run_command("append site -w 1", input) == CommandResult { exit_code: 1, stdout, stderr }
+  with_part_of(joined_files_log, lifts_before: 5, lifts_after: 7, () => {
+    expect run_command("append site -w 1", input: conflicting) == CommandResult {
+      exit_code: 1,
+      stdout: "6,A,#6,300,2027-01-06T08:55:00.000Z\n",
+      stderr: "liftlog: line 2: not saved: conflicts with position 3\n"
+        + "liftlog: lines not confirmed: 1\n",
+    }
+
+    expect run_command("append site -w 1", input) == CommandResult { exit_code: 1, stdout, stderr }
+  })
 }
 
-test "byte-order marks are dropped from the start of each line, and nowhere else" {
-  stdout = """
-    1,A,#2,5,2027-01-06T08:30:00.000Z
-    2,A,#1,700,2027-01-06T08:20:00.000Z
-    3,A,#3,900,2027-01-06T08:40:00.000Z
-    4,A,#5,450,2027-01-06T08:50:00.000Z
-    5,Crawler,800,2027-01-06T08:51:00.000Z
-    6,A,#6,300,2027-01-06T08:55:00.000Z
-    7,A\u{feff}B,#1,5,2027-01-06T08:56:00.000Z
-
-    """
-  with_tool(() => {
-    send_byte_order_marks()
-    send_byte_order_marks_with_mistakes()
+test "a byte-order mark inside a name makes a different crane" {
+  with_part_of(joined_files_log, lifts_before: 7, lifts_after: 7, () => {
     expect run_command("gaps site") == CommandResult { stdout: "A,1,6,4\nA\u{feff}B,1,1,\n" }
-    expect run_command("read site") == CommandResult { stdout }
     expect run_command("recover site") == CommandResult { stdout: "lifts in the log: 7\n" }
   })
 }
