@@ -1,16 +1,10 @@
 #!/usr/bin/env python3
 # Runs a million lifts through the built program, and reads the file with a parser of its own to
 # see how many batches, and so how many syncs, they took.
-import os
 import struct
-import subprocess
 
-PROGRAM = os.environ["PROGRAM"]
-
-
-def run(*arguments, stdin=None):
-    done = subprocess.run([PROGRAM, *arguments], stdin=stdin, stdout=subprocess.PIPE, check=True)
-    return done.stdout.splitlines()
+from program import input_file, output_of
+from samples import position_of, without_position
 
 
 def count_batches(folder):
@@ -26,15 +20,12 @@ def count_batches(folder):
 
 def append_and_count_batches(folder, lifts, writers):
     sent = [b"Tower %d,%d,2027-01-06T08:30:00.000Z" % (n % 9, n) for n in range(lifts)]
-    with open("input", "wb") as file:
-        file.write(b"\n".join(sent))
-    with open("input", "rb") as file:
-        confirmed = run("append", folder, "--writers", str(writers), stdin=file)
+    answers = output_of("append", folder, "--writers", str(writers), input=input_file(sent))
 
-    saved = run("read", folder)
-    assert sorted(saved) == sorted(confirmed)
-    assert [int(line.partition(b",")[0]) for line in saved] == list(range(1, lifts + 1))
-    assert sorted(line.partition(b",")[2] for line in saved) == sorted(sent)
+    saved = output_of("read", folder).splitlines()
+    assert sorted(saved) == sorted(answers.splitlines())
+    assert [position_of(line) for line in saved] == list(range(1, lifts + 1))
+    assert sorted(without_position(line) for line in saved) == sorted(sent)
     return count_batches(folder)
 
 

@@ -5,40 +5,36 @@ import pathlib
 import re
 import shutil
 import struct
-import subprocess
-import tempfile
 
-TOP = os.getcwd()
+from program import PROGRAM, enter_new_folder, run, shell
+from samples import with_positions
+
 README = (pathlib.Path(__file__).resolve().parent.parent / "README.md").read_text(encoding="utf-8")
 STEPS = re.search(r"^### After damage\n.*?\n\n((?:    [^\n]*\n)+)", README, re.M | re.S)[1]
 LOG = pathlib.Path("site/lifts.log")
 BYTE_ORDER_MARK = b"\xef\xbb\xbf"
 
 
-def shell(commands, lines=()):
-    done = subprocess.run(commands, shell=True, input=b"".join(lines), capture_output=True)
-    return done.returncode, done.stdout.splitlines(keepends=True), done.stderr
-
-
 def lift(number):
     return b"Tower 1,#%d,2500,2027-01-06T08:30:00.%06dZ\n" % (number, number)
 
 
-def with_positions(lines):
-    return [b"%d,%s" % pair for pair in enumerate(lines, start=1)]
-
-
-def enter_new_folder():
-    os.chdir(tempfile.mkdtemp(dir=TOP))
+# The steps call the program as tmp/main.
+def enter_new_project():
+    enter_new_folder()
     os.mkdir("tmp")
-    os.symlink(os.environ["PROGRAM"], "tmp/main")
+    os.symlink(PROGRAM, "tmp/main")
+
+
+def append_in_order(lines):
+    return run("append", "site", "-w", "1", input=b"".join(lines))
 
 
 # Sends the lifts, a batch for each, and damages the first of `lost`. Returns the file's bytes.
 def send_and_damage(intact, lost):
-    assert shell("tmp/main append site -w 1", intact)[0] == 0
+    assert append_in_order(intact).exit_code == 0
     intact_size = LOG.stat().st_size
-    assert shell("tmp/main append site -w 1", lost)[0] == 0
+    assert append_in_order(lost).exit_code == 0
     damaged = bytearray(LOG.read_bytes())
     damaged[intact_size + 30] ^= 1
     LOG.write_bytes(damaged)
@@ -50,31 +46,32 @@ def kept_logs():
 
 
 def test_rebuilding_and_sending_again():
-    enter_new_folder()
+    enter_new_project()
     intact = [b"Old " + lift(1), lift(2), b"Crawler,800,2027-01-06T08:31:00.000Z\n", lift(1)]
     damaged = send_and_damage(intact, [lift(4), lift(3)])
-    assert shell("tmp/main append site", [lift(1)])[:2] == (3, [])
-    assert shell("tmp/main gaps site")[:2] == (3, [])
+    assert run("append", "site", input=lift(1))[:2] == (3, b"")
+    assert run("gaps", "site")[:2] == (3, b"")
 
     exit_code, copied, errors = shell(STEPS)
     assert (exit_code, copied) == (0, with_positions(intact)) and b"damaged after position 4" in errors
 
     saved = with_positions([*intact, lift(3), lift(4)])
-    answers = shell("tmp/main append site -w 1", [lift(1), lift(2), lift(3), lift(4)])
-    assert answers == (0, [saved[3], saved[1], saved[4], saved[5]], b"liftlog: repeats: 2\n")
-    assert shell("tmp/main read site") == (0, saved, b"")
-    assert shell("tmp/main gaps site") == (0, [b"Old Tower 1,1,1,\n", b"Tower 1,1,4,\n"], b"")
+    answers = append_in_order([lift(1), lift(2), lift(3), lift(4)])
+    lines = saved.splitlines(keepends=True)
+    assert answers == (0, lines[3] + lines[1] + lines[4] + lines[5], b"liftlog: repeats: 2\n")
+    assert run("read", "site") == (0, saved, b"")
+    assert run("gaps", "site") == (0, b"Old Tower 1,1,1,\nTower 1,1,4,\n", b"")
     assert kept_logs() == [damaged]
 
 
 def test_rebuilding_again_and_again():
-    enter_new_folder()
+    enter_new_project()
     intact, damaged = [], []
     for number in (10, 20, 30):
         intact += [lift(number), lift(number + 1)]
         damaged.append(send_and_damage(intact[-2:], [lift(number + 2)]))
-        assert shell(STEPS)[0] == 0
-        assert shell("tmp/main read site") == (0, with_positions(intact), b"")
+        assert shell(STEPS).exit_code == 0
+        assert run("read", "site") == (0, with_positions(intact), b"")
         assert kept_logs() == damaged
 
 
@@ -89,7 +86,7 @@ def crc32c(data):
 
 # Leaves a damaged log with names as earlier versions saved them: a byte-order mark for each ???.
 def start_with_marked_names(intact):
-    enter_new_folder()
+    enter_new_project()
     log, at = send_and_damage(intact, [lift(9)]).replace(b"???", BYTE_ORDER_MARK), 8192
     for _ in intact:
         end = at + 24 + struct.unpack_from("<Q", log, at + 8)[0]
@@ -98,14 +95,14 @@ def start_with_marked_names(intact):
         at = end
     LOG.write_bytes(log)
     shown = with_positions([line.replace(b"???", BYTE_ORDER_MARK) for line in intact])
-    assert shell("tmp/main read site")[:2] == (3, shown)
+    assert run("read", "site")[:2] == (3, shown)
     return log
 
 
 def test_marked_names_join_the_plain_ones():
     start_with_marked_names([b"???" + lift(1), lift(2), b"???" + lift(2), lift(3)])
-    assert shell(STEPS)[0] == 0
-    assert shell("tmp/main read site") == (0, with_positions([lift(1), lift(2), lift(3)]), b"")
+    assert shell(STEPS).exit_code == 0
+    assert run("read", "site") == (0, with_positions([lift(1), lift(2), lift(3)]), b"")
 
 
 def test_marked_names_that_are_refused():
@@ -116,8 +113,8 @@ def test_marked_names_that_are_refused():
     assert LOG.read_bytes() == damaged
 
     last_two_lines = "".join(STEPS.splitlines(keepends=True)[-2:])
-    assert shell(STEPS + last_two_lines)[0] == 0 and kept_logs() == [damaged]
-    assert shell("tmp/main read site") == (0, with_positions([lift(1), lift(3)]), b"")
+    assert shell(STEPS + last_two_lines).exit_code == 0 and kept_logs() == [damaged]
+    assert run("read", "site") == (0, with_positions([lift(1), lift(3)]), b"")
 
 
 def every_file():
@@ -126,7 +123,7 @@ def every_file():
 
 # Leaves a damaged log beside some earlier folders, and returns the lifts before its damage.
 def start_among_earlier_folders():
-    enter_new_folder()
+    enter_new_project()
     for number, name in enumerate(["site.damaged", "site.damaged.1", "site.damaged.3"]):
         send_and_damage([lift(number)], [lift(9)])
         os.rename("site", name)
@@ -137,7 +134,7 @@ def start_among_earlier_folders():
 
 # Has one call of a program exit with this code and do nothing. The other calls go through.
 def sabotage(program, call, exit_code):
-    real = os.environ["PROGRAM"] if program == "main" else shutil.which(program)
+    real = PROGRAM if program == "main" else shutil.which(program)
     stand_in = pathlib.Path("tmp", program)
     stand_in.unlink(missing_ok=True)
     stand_in.write_text(f"""#!/bin/sh
@@ -162,14 +159,14 @@ def test_a_failing_step(program, call, exit_code):
     # Nothing is lost, and no log that lacks an intact lift is left for the consoles to add to.
     assert earlier.items() <= every_file().items() and damaged in every_file().values()
     if not has_failed or (LOG.exists() and LOG.read_bytes() != damaged):
-        assert shell('"$PROGRAM" read site') == (0, with_positions(intact), b"")
+        assert run("read", "site") == (0, with_positions(intact), b"")
     return has_failed
 
 
 def test_a_log_that_is_not_damaged(change, read_exit_code):
     start_among_earlier_folders()
-    assert shell(f"rm -r site && tmp/main append site && {change}", [lift(20)])[0] == 0
-    assert shell("tmp/main read site")[0] == read_exit_code
+    assert shell(f"rm -r site && tmp/main append site && {change}", lift(20)).exit_code == 0
+    assert run("read", "site").exit_code == read_exit_code
     before = every_file()
     exit_code, _, errors = shell(STEPS)
     assert exit_code != 0 and errors and every_file() == before

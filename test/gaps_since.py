@@ -1,11 +1,10 @@
 #!/usr/bin/env python3
 # Runs `gaps --since` on two million lifts, of which some were lost and some have a wrong time.
-import os
 import random
-import subprocess
 from datetime import datetime, timedelta
 
-PROGRAM = os.environ["PROGRAM"]
+from program import output_of
+
 LIFTS_PER_CRANE = 225_000
 
 
@@ -13,10 +12,8 @@ def time_at(minute):
     return (datetime(2027, 1, 6) + timedelta(minutes=minute)).isoformat() + "Z"
 
 
-def run(*arguments, input=""):
-    done = subprocess.run([PROGRAM, *arguments], input=input, capture_output=True, text=True)
-    assert (done.returncode, done.stderr) == (0, "")
-    return done.stdout.splitlines()
+def gaps(*options):
+    return output_of("gaps", "site", *options, errors=b"").decode().splitlines()
 
 
 # Returns the minute of each of a crane's lifts that arrived, by its number.
@@ -30,8 +27,8 @@ def arrivals(rng):
 
 def parse(line):
     crane, lowest, highest, missing = line.split(",")
-    gaps = [gap.split("-") for gap in missing.split()]
-    numbers = [number for gap in gaps for number in range(int(gap[0]), int(gap[-1]) + 1)]
+    runs = [gap.split("-") for gap in missing.split()]
+    numbers = [number for run in runs for number in range(int(run[0]), int(run[-1]) + 1)]
     return crane, int(lowest), int(highest), numbers
 
 
@@ -49,9 +46,9 @@ lines = [
     for crane, lifts in cranes.items()
     for number, minute in lifts.items()
 ]
-run("append", "site", "--writers", "2000", input="".join(lines))
+output_of("append", "site", "--writers", "2000", input="".join(lines).encode(), errors=b"")
 
-assert run("gaps", "site", "--since", time_at(-5001)) == run("gaps", "site")
+assert gaps("--since", time_at(-5001)) == gaps()
 for since in [0, LIFTS_PER_CRANE - 1440, LIFTS_PER_CRANE - 1, LIFTS_PER_CRANE]:
-    report = run("gaps", "site", "--since", time_at(since))
+    report = gaps("--since", time_at(since))
     assert [parse(line) for line in report] == list(expected_report(cranes, since))

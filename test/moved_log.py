@@ -1,32 +1,17 @@
 #!/usr/bin/env python3
 # Moves the log while the built program has it open. No lift may be confirmed where `read` won't look.
 import fcntl
-import os
 import pathlib
 import subprocess
-import tempfile
 import termios
 import time
 
-PROGRAM = os.environ["PROGRAM"]
-TOP = os.getcwd()
+from program import enter_new_folder, output_of, shell, start_append
+from samples import lift, shown
 
 
-def lift(number):
-    return b"Tower 1,%d,2027-01-06T08:30:00.000Z\n" % number
-
-
-def numbered(first, last):
-    return b"".join(b"%d,%s" % (n, lift(n)) for n in range(first, last + 1))
-
-
-def output_of(command, lines=b""):
-    done = subprocess.run([PROGRAM, command, "site"], input=lines, capture_output=True, check=True)
-    return done.stdout
-
-
-def shell(commands):
-    subprocess.run(commands, shell=True, check=True)
+def change_files(commands):
+    assert shell(commands).exit_code == 0, commands
 
 
 def every_file():
@@ -35,13 +20,10 @@ def every_file():
 
 # In a new folder, makes a log of two lifts and a backup, and returns a writer that has the log open.
 def start_writer():
-    os.chdir(tempfile.mkdtemp(dir=TOP))
-    assert output_of("append", lift(1) + lift(2)) == numbered(1, 2)
-    shell("cp site/lifts.log backup")
-    pipe = subprocess.PIPE
-    writer = subprocess.Popen(
-        [PROGRAM, "append", "site"], stdin=pipe, stdout=pipe, stderr=subprocess.STDOUT, bufsize=0
-    )
+    enter_new_folder()
+    assert output_of("append", "site", input=lift(1) + lift(2)) == shown(1, 2)
+    change_files("cp site/lifts.log backup")
+    writer = start_append(stderr=subprocess.STDOUT)
 
     # It takes no input until it has opened the log, so wait for it to take a blank line.
     writer.stdin.write(b"\n")
@@ -70,36 +52,36 @@ def expect_exit(writer, exit_code, last_words):
 
 def test_a_backup_in_its_place(move):
     writer = start_writer()
-    shell(f"{move} && mkdir -p site && cp backup site/lifts.log")
+    change_files(f"{move} && mkdir -p site && cp backup site/lifts.log")
     expect_refusal(writer)
     expect_exit(writer, 1, b"liftlog: lines not confirmed: 1\n")
-    assert output_of("read") == numbered(1, 2)
-    assert output_of("append", lift(3)) == numbered(3, 3)
+    assert output_of("read", "site") == shown(1, 2)
+    assert output_of("append", "site", input=lift(3)) == shown(3, 3)
 
 
 def test_moving_it_back(name):
     writer = start_writer()
-    shell(f"mv {name} away")
+    change_files(f"mv {name} away")
     expect_refusal(writer)
-    shell(f"mv away {name}")
+    change_files(f"mv away {name}")
     assert send(writer, 91).endswith(b"not saved: the log is blocked until recovery has run\n")
     expect_exit(writer, 1, b"liftlog: lines not confirmed: 2\n")
-    assert output_of("read") == numbered(1, 2)
+    assert output_of("read", "site") == shown(1, 2)
 
 
 def test_away_and_back_between_batches(name):
     writer = start_writer()
-    assert send(writer, 3) == numbered(3, 3)
-    shell(f"mv {name} away && mv away {name}")
-    assert send(writer, 4) == numbered(4, 4)
+    assert send(writer, 3) == shown(3, 3)
+    change_files(f"mv {name} away && mv away {name}")
+    assert send(writer, 4) == shown(4, 4)
     expect_exit(writer, 0, b"")
-    assert output_of("read") == numbered(1, 4)
+    assert output_of("read", "site") == shown(1, 4)
 
 
 def test_ending_after(change, exit_code, last_words):
     writer = start_writer()
-    assert send(writer, 3) == numbered(3, 3)
-    shell(change)
+    assert send(writer, 3) == shown(3, 3)
+    change_files(change)
     expect_exit(writer, exit_code, last_words)
 
 

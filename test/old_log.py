@@ -2,9 +2,9 @@
 # Gives the built program a log that was written by the last version whose lifts had no numbers.
 import os
 import pathlib
-import subprocess
 
-PROGRAM = os.environ["PROGRAM"]
+from program import output_of, run
+from samples import with_positions
 
 MARKS = [
     "4c4946544c4f47317420000000000000030000000000000045842dcb",
@@ -18,37 +18,29 @@ BATCHES = (
 )
 OLD_LOG = b"".join(bytes.fromhex(mark).ljust(4096, b"\0") for mark in MARKS) + bytes.fromhex(BATCHES)
 
-# The first three are in that log.
-LIFTS = [
-    "Tower 1,2500,2027-01-06T08:30:00.000Z\n",
-    "Kran Süd,800,2027-01-06T08:31:00.000001Z\n",
-    "#3,5,2027-01-06T10:03:00.000Z\n",
-    "Tower 1,#1,2500,2027-01-06T08:30:00.000Z\n",
+OLD_LIFTS = [
+    b"Tower 1,2500,2027-01-06T08:30:00.000Z\n",
+    "Kran Süd,800,2027-01-06T08:31:00.000001Z\n".encode(),
+    b"#3,5,2027-01-06T10:03:00.000Z\n",
 ]
-SHOWN = [f"{position},{lift}" for position, lift in enumerate(LIFTS, start=1)]
-
-
-def run(*arguments, lines=()):
-    done = subprocess.run(
-        [PROGRAM, *arguments], input="".join(lines), capture_output=True, check=True, encoding="utf-8"
-    )
-    return done.stdout.splitlines(keepends=True), done.stderr
+NEW_LIFT = b"Tower 1,#1,2500,2027-01-06T08:30:00.000Z\n"
 
 
 def test_it_keeps_its_positions_and_takes_numbered_lifts():
     os.mkdir("site")
     pathlib.Path("site/lifts.log").write_bytes(OLD_LOG)
-    assert run("read", "site") == (SHOWN[:3], "")
-    assert run("gaps", "site") == ([], "")
-    assert run("append", "site", lines=LIFTS[3:]) == (SHOWN[3:], "")
-    assert run("append", "site", lines=LIFTS[3:]) == (SHOWN[3:], "liftlog: repeats: 1\n")
-    assert run("read", "site") == (SHOWN, "")
-    assert run("gaps", "site") == (["Tower 1,1,1,\n"], "")
+    old, new = with_positions(OLD_LIFTS), b"4," + NEW_LIFT
+    assert run("read", "site") == (0, old, b"")
+    assert run("gaps", "site") == (0, b"", b"")
+    assert run("append", "site", input=NEW_LIFT) == (0, new, b"")
+    assert run("append", "site", input=NEW_LIFT) == (0, new, b"liftlog: repeats: 1\n")
+    assert run("read", "site") == (0, old + new, b"")
+    assert run("gaps", "site") == (0, b"Tower 1,1,1,\n", b"")
 
 
 def test_a_log_without_numbers_has_the_same_bytes():
-    run("append", "new", lines=LIFTS[:2])
-    run("append", "new", lines=LIFTS[2:3])
+    output_of("append", "new", input=OLD_LIFTS[0] + OLD_LIFTS[1])
+    output_of("append", "new", input=OLD_LIFTS[2])
     assert pathlib.Path("new/lifts.log").read_bytes() == OLD_LOG
 
 

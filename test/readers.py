@@ -1,22 +1,16 @@
 #!/usr/bin/env python3
 # Reads a log again and again while the built program appends to it. The proofs about reading are
 # for a file that holds still, so they say nothing of this.
-import os
-import subprocess
+from program import output_of, start_append
 
-PROGRAM = os.environ["PROGRAM"]
 ROUNDS, LIFTS_PER_ROUND = 40, 200
 
 
 def read_log():
-    done = subprocess.run([PROGRAM, "read", "site"], capture_output=True)
-    assert (done.returncode, done.stderr) == (0, b""), (done.returncode, done.stderr)
-    return done.stdout
+    return output_of("read", "site", errors=b"")
 
 
-writer = subprocess.Popen(
-    [PROGRAM, "append", "site", "--writers", "2"], stdin=subprocess.PIPE, stdout=subprocess.PIPE
-)
+writer = start_append("--writers", "2", bufsize=-1)
 confirmed, seen = set(), b""
 for crane in range(ROUNDS):
     for load in range(LIFTS_PER_ROUND):

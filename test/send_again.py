@@ -1,73 +1,47 @@
 #!/usr/bin/env python3
 # Sends numbered lifts to the built program more than once. Each has to be in the log just once, at
 # the position that every confirmation gave.
-import os
 import random
-import signal
-import subprocess
-import time
 
-PROGRAM = os.environ["PROGRAM"]
+from program import append_until_killed, input_file, output_of
+from samples import without_position
 
 
-def lift(index):
+def numbered_lift(index):
     return b"Tower %d,#%d,%d,2027-01-06T08:30:00.000Z" % (index % 4, index // 4, index)
-
-
-def write_input(lines):
-    with open("input", "wb") as file:
-        file.write(b"\n".join(lines))
-
-
-def run(*arguments):
-    with open("input") as file:
-        done = subprocess.run([PROGRAM, *arguments], stdin=file, capture_output=True, check=True)
-    return done.stdout.splitlines(), done.stderr
-
-
-# Kills the program soon after it has confirmed a lift that wasn't confirmed before.
-def append_until_killed(confirmed, rng):
-    with open("input") as file:
-        command = [PROGRAM, "append", "site", "--writers", rng.choice(["1", "5", "16"])]
-        writer = subprocess.Popen(command, stdin=file, stdout=subprocess.PIPE)
-
-    while (answer := writer.stdout.readline()).rstrip() in confirmed:
-        pass
-
-    # Nobody reads the pipe meanwhile, so the program can't finish before it's killed.
-    time.sleep(rng.uniform(0, 0.005))
-    writer.kill()
-    printed = answer + writer.stdout.read()
-    assert writer.wait() == -signal.SIGKILL
-    return printed.split(b"\n")[:-1]
 
 
 def test_kills():
     rng, confirmed = random.Random(1), set()
-    sent = [lift(index) for index in range(100_000)]
+    sent = [numbered_lift(index) for index in range(100_000)]
     rng.shuffle(sent)
-    write_input(sent)
+    file = input_file(sent)
     for _ in range(40):
-        confirmed.update(append_until_killed(confirmed, rng))
+        confirmed.update(append_until_killed(file, rng.choice([1, 5, 16]), confirmed, rng))
 
-    answers, _ = run("append", "site", "--writers", "500")
-    saved, _ = run("read", "site")
+    answers = output_of("append", "site", "--writers", "500", input=file).splitlines()
+    saved = output_of("read", "site").splitlines()
     assert sorted(answers) == sorted(saved) and confirmed <= set(saved)
-    assert sorted(line.partition(b",")[2] for line in saved) == sorted(sent)
+    assert sorted(without_position(line) for line in saved) == sorted(sent)
+
+
+def append_to_large_log(indexes, errors):
+    file = input_file(map(numbered_lift, indexes))
+    return output_of("append", "large", "--writers", "2000", input=file, errors=errors).splitlines()
+
+
+def gaps_in_large_log():
+    return output_of("gaps", "large", errors=b"").splitlines()
 
 
 def test_two_million_lifts():
-    write_input(lift(index) for index in range(2_000_000) if index != 4001)
-    first_answers, errors = run("append", "large", "--writers", "2000")
-    assert errors == b""
+    first_answers = append_to_large_log((n for n in range(2_000_000) if n != 4001), errors=b"")
     complete = [b"Tower %d,0,499999," % crane for crane in range(4)]
-    assert run("gaps", "large") == ([complete[0], complete[1] + b"1000", *complete[2:]], b"")
+    assert gaps_in_large_log() == [complete[0], complete[1] + b"1000", *complete[2:]]
 
-    write_input(lift(index) for index in range(2_000_000))
-    answers, errors = run("append", "large", "--writers", "2000")
-    assert errors == b"liftlog: repeats: 1999999\n"
-    assert sorted(answers) == sorted(first_answers + [b"2000000," + lift(4001)])
-    assert run("gaps", "large") == (complete, b"")
+    answers = append_to_large_log(range(2_000_000), errors=b"liftlog: repeats: 1999999\n")
+    assert sorted(answers) == sorted(first_answers + [b"2000000," + numbered_lift(4001)])
+    assert gaps_in_large_log() == complete
 
 
 test_kills()

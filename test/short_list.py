@@ -2,24 +2,17 @@
 # Tests that the built program's `read` never passes off a short list as the whole record.
 import fcntl
 import os
-import subprocess
 
-PROGRAM = os.environ["PROGRAM"]
+from program import run, start_append
+from samples import lift, shown
+
 LOG = "site/lifts.log"
 MARKS_SIZE = 8192
 
 
-def lift(number):
-    return b"Tower 1,%d,2027-01-06T08:30:00.000Z\n" % number
-
-
-def numbered(first, last):
-    return b"".join(b"%d,%s" % (n, lift(n)) for n in range(first, last + 1))
-
-
-def run(command, lines=b""):
-    done = subprocess.run([PROGRAM, command, "site"], input=lines, capture_output=True, timeout=60)
-    return done.returncode, done.stdout, done.stderr
+# No command may wait for another's lock.
+def run_briefly(command, input=b""):
+    return run(command, "site", input=input, timeout=60)
 
 
 def contents():
@@ -37,23 +30,23 @@ def overwrite(offset, data):
 def start_log():
     if os.path.exists(LOG):
         os.remove(LOG)
-    assert run("append", lift(1) + lift(2)) == (0, numbered(1, 2), b"")
+    assert run_briefly("append", lift(1) + lift(2)) == (0, shown(1, 2), b"")
     earlier_marks = contents()[:MARKS_SIZE]
-    assert run("append", lift(3)) == (0, numbered(3, 3), b"")
+    assert run_briefly("append", lift(3)) == (0, shown(3, 3), b"")
     return earlier_marks
 
 
 def expect_short_list(last):
     before = contents()
-    exit_code, shown, errors = run("read")
-    assert (exit_code, shown) == (4, numbered(1, last)), (exit_code, shown, errors)
+    exit_code, output, errors = run_briefly("read")
+    assert (exit_code, output) == (4, shown(1, last)), (exit_code, output, errors)
     assert b"lifts may be missing" in errors and b"run recover" in errors, errors
     assert contents() == before
 
 
 def expect_recovery_to_find_all():
-    assert run("recover")[:2] == (0, b"lifts in the log: 3\n")
-    assert run("read") == (0, numbered(1, 3), b"")
+    assert run_briefly("recover")[:2] == (0, b"lifts in the log: 3\n")
+    assert run_briefly("read") == (0, shown(1, 3), b"")
 
 
 def test_a_lost_mark():
@@ -75,19 +68,19 @@ def test_another_program_is_no_writer():
         for kind in (fcntl.LOCK_SH, fcntl.LOCK_EX):
             with open(LOG, "r+b") as file:
                 lock(file, kind)
-                exit_code, shown, _ = run("read")  # Opening the file here would drop a lockf.
-                assert (exit_code, shown) == (4, numbered(1, 2)), (lock, kind, exit_code)
+
+                # Opening the file again, as `expect_short_list` does, would drop a lockf.
+                exit_code, output, _ = run_briefly("read")
+                assert (exit_code, output) == (4, shown(1, 2)), (lock, kind, exit_code)
 
 
 def test_work_in_progress():
     start_log()
-    writer = subprocess.Popen(
-        [PROGRAM, "append", "site"], stdin=subprocess.PIPE, stdout=subprocess.PIPE, bufsize=0
-    )
+    writer = start_append()
     writer.stdin.write(lift(4))
-    assert writer.stdout.readline() == numbered(4, 4)
+    assert writer.stdout.readline() == shown(4, 4)
     overwrite(len(contents()), b"half a batch")
-    assert run("read") == (0, numbered(1, 4), b"")
+    assert run_briefly("read") == (0, shown(1, 4), b"")
 
     marks = contents()[:MARKS_SIZE]
     overwrite(0, b"torn")

@@ -10,7 +10,9 @@ import subprocess
 import time
 from dataclasses import dataclass
 
-PROGRAM = os.environ["PROGRAM"]
+from program import PROGRAM, input_file, output_of, start_append
+from samples import without_position
+
 LOG = "site/lifts.log"
 FIRST_BATCH_OFFSET = 8192
 TRACED = "/^(p?write.*|f(data)?sync|ftruncate.*|rename.*)$"
@@ -92,10 +94,9 @@ def parse_trace(lines):
 
 
 def run_traced(arguments, lines=(), options=()):
-    with open("input", "wb") as file:
-        file.writelines(line + b"\n" for line in lines)
     strace = ["strace", "-f", "-y", "-xx", "-s", "1000000", "-o", "trace", "-e", f"trace={TRACED}"]
-    with open("input") as stdin, open("answers", "w") as stdout:
+    file = input_file([*lines, b""])  # With its line break, the last line needn't wait for a read.
+    with file.open() as stdin, open("answers", "w") as stdout:
         done = subprocess.run(
             [*strace, *options, PROGRAM, *arguments],
             stdin=stdin,
@@ -112,11 +113,8 @@ def run_traced(arguments, lines=(), options=()):
         return Run(done.returncode, answers.read().splitlines(), done.stderr.splitlines(), calls)
 
 
-def output_of(*arguments, lines=(), exit_code=0):
-    text = b"\n".join(lines)
-    done = subprocess.run([PROGRAM, *arguments], input=text, capture_output=True)
-    assert done.returncode == exit_code, (arguments, done.returncode, done.stderr)
-    return done.stdout.splitlines()
+def saved_lifts(exit_code=0):
+    return output_of("read", "site", exit_code=exit_code).splitlines()
 
 
 # Each lift has a crane of its own, so that its name shows which write it was in.
@@ -127,7 +125,8 @@ def lifts(first, last):
 # Makes a new log with a few lifts, and returns their answers.
 def start_log():
     shutil.rmtree("site", ignore_errors=True)
-    return output_of("append", "site", "--writers", "1", lines=lifts(9001, 9003))
+    sent = b"\n".join(lifts(9001, 9003))
+    return output_of("append", "site", "--writers", "1", input=sent).splitlines()
 
 
 def first_after(run, step, earlier):
@@ -168,7 +167,7 @@ def test_the_order_of_a_commit(writers):
     assert run.exit_code == 0 and len(run.answers) == 200
     expect_steps(run, f"{RECOVERY}(batch sync mark )+sync ")
     expect_answers_follow_syncs(run)
-    assert sorted(output_of("read", "site")) == sorted(earlier + run.answers)
+    assert sorted(saved_lifts()) == sorted(earlier + run.answers)
 
     # Recovery leaves the same mark in both slots, and the commits then take them in turn.
     slots = [c.offset for c in run.calls if c.step == "mark"]
@@ -187,7 +186,7 @@ def test_the_order_of_a_recovery():
     run = run_traced(["recover", "site"])
     assert run.exit_code == 0 and b"liftlog: lifts kept from after the last mark: 1" in run.errors
     expect_steps(run, RECOVERY_BY_COPY)
-    assert output_of("read", "site") == earlier
+    assert saved_lifts() == earlier
     expect_steps(run_traced(["read", "site"]), "")
 
 
@@ -206,7 +205,7 @@ def test_a_failed_commit(writers, faults, last_steps, is_cut_off):
 
     # Everyone in the failed batch hears why, and everyone after them is refused.
     failed_batch = [c for c in run.calls if c.step == "batch"][-1]
-    confirmed = {answer.partition(b",")[2] for answer in run.answers}
+    confirmed = {without_position(answer) for answer in run.answers}
     in_batch, expected_errors = [], []
     for number, lift in enumerate(lifts(1, 200), start=1):
         if lift.partition(b",")[0] in failed_batch.data:
@@ -222,14 +221,14 @@ def test_a_failed_commit(writers, faults, last_steps, is_cut_off):
     expected_errors.append(b"liftlog: lines not confirmed: %d" % len(expected_errors))
     assert sorted(run.errors) == sorted(expected_errors), set(run.errors) ^ set(expected_errors)
     assert run.exit_code == 1
-    shown = output_of("read", "site", exit_code=0 if is_cut_off else 4)
+    shown = saved_lifts(exit_code=0 if is_cut_off else 4)
     assert sorted(shown) == sorted(earlier + run.answers)
 
     # A batch that wasn't cut off is whole here, so it's kept, but only by way of a new file.
     later = run_traced(["append", "site"], lifts(99, 99))
     expect_steps(later, f"{RECOVERY if is_cut_off else RECOVERY_BY_COPY}batch sync mark sync ")
-    saved = output_of("read", "site")
-    kept = [line.partition(b",")[2] for line in saved[len(earlier + run.answers) : -1]]
+    saved = saved_lifts()
+    kept = [without_position(line) for line in saved[len(earlier + run.answers) : -1]]
     assert sorted(kept) == ([] if is_cut_off else in_batch)
     assert later.exit_code == 0 and later.answers == saved[-1:]
 
@@ -240,7 +239,7 @@ def test_a_failed_commit_to_a_copy():
     spoil_the_later_mark()
     run = append_with_faults(1, FAILED_SYNC, lines=lifts(1, 200))
     assert run.exit_code == 1 and run.steps().endswith("batch sync! cut sync "), run.steps()
-    assert output_of("read", "site") == earlier + run.answers
+    assert saved_lifts() == earlier + run.answers
 
 
 # Fails each call of this kind in turn, or kills the program at it, until a run has no more of them.
@@ -259,7 +258,7 @@ def test_an_interrupted_append(call, fault, lift_count=4):
             assert "batch" not in run.steps().partition("!")[2], run.steps()
 
         output_of("recover", "site")
-        saved = output_of("read", "site")
+        saved = saved_lifts()
         assert saved[: len(earlier)] == earlier and set(run.answers) <= set(saved)
         if run.exit_code == 0:
             assert number > 1 and len(run.answers) == lift_count
@@ -287,7 +286,7 @@ def test_copies_in_one_batch():
         b"liftlog: repeats: 1",
         b"liftlog: lines not confirmed: 1",
     ]
-    assert output_of("read", "site") == earlier + run.answers[:1]
+    assert saved_lifts() == earlier + run.answers[:1]
 
 
 def test_copies_in_a_failed_batch(faults, is_cut_off):
@@ -311,7 +310,7 @@ def test_copies_in_a_failed_batch(faults, is_cut_off):
     before_answer = f"{RECOVERY}batch sync mark " if is_cut_off else RECOVERY_BY_COPY
     expect_steps(later, f"{before_answer}sync ")
     assert re.match(before_answer, "".join(f"{c.step} " for c in later.calls))
-    assert output_of("read", "site") == earlier + run.answers[::2] + later.answers
+    assert saved_lifts() == earlier + run.answers[::2] + later.answers
 
 
 # Stet's runtime says this by itself if a file is removed between the last look and a sync's end.
@@ -325,9 +324,7 @@ def append_with_removal(write_number):
     stop = f"--inject=pwrite64:signal=STOP:when={write_number}"
     with open("trace", "w+") as trace:
         strace = ["strace", "-f", "-o", "trace", "-e", "trace=pwrite64", stop]
-        command = [*strace, PROGRAM, "append", "site"]
-        pipe = subprocess.PIPE
-        writer = subprocess.Popen(command, stdin=pipe, stdout=pipe, stderr=pipe, bufsize=0)
+        writer = start_append(under=strace, stderr=subprocess.PIPE)
         writer.stdin.write(lifts(1, 1)[0] + b"\n")
         text, deadline = "", time.monotonic() + 60
         while not (stopped := re.search(r"(\d+) +--- stopped by SIGSTOP", text)):
