@@ -1,21 +1,11 @@
 #!/usr/bin/env python3
 # Runs a million lifts through the built program, and reads the file with a parser of its own to
 # see how many batches, and so how many syncs, they took.
-import struct
+import pathlib
 
+from log_file import batches_in
 from program import input_file, output_of
 from samples import position_of, without_position
-
-
-def count_batches(folder):
-    with open(f"{folder}/lifts.log", "rb") as file:
-        log = file.read()
-    offset, batches = 8192, 0
-    while offset < len(log):
-        offset += 24 + struct.unpack_from("<Q", log, offset + 8)[0]
-        batches += 1
-    assert offset == len(log)
-    return batches
 
 
 def append_and_count_batches(folder, lifts, writers):
@@ -26,7 +16,7 @@ def append_and_count_batches(folder, lifts, writers):
     assert sorted(saved) == sorted(answers.splitlines())
     assert [position_of(line) for line in saved] == list(range(1, lifts + 1))
     assert sorted(without_position(line) for line in saved) == sorted(sent)
-    return count_batches(folder)
+    return len(list(batches_in(pathlib.Path(folder, "lifts.log").read_bytes())))
 
 
 assert append_and_count_batches("one", lifts=100, writers=1) == 100

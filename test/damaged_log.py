@@ -4,14 +4,13 @@ import os
 import pathlib
 import re
 import shutil
-import struct
 
+from log_file import HEADER_SIZE, LOG, batches_in, renew_checksums
 from program import PROGRAM, enter_new_folder, run, shell
 from samples import with_positions
 
 README = (pathlib.Path(__file__).resolve().parent.parent / "README.md").read_text(encoding="utf-8")
 STEPS = re.search(r"^### After damage\n.*?\n\n((?:    [^\n]*\n)+)", README, re.M | re.S)[1]
-LOG = pathlib.Path("site/lifts.log")
 BYTE_ORDER_MARK = b"\xef\xbb\xbf"
 
 
@@ -36,7 +35,7 @@ def send_and_damage(intact, lost):
     intact_size = LOG.stat().st_size
     assert append_in_order(lost).exit_code == 0
     damaged = bytearray(LOG.read_bytes())
-    damaged[intact_size + 30] ^= 1
+    damaged[intact_size + HEADER_SIZE + 6] ^= 1
     LOG.write_bytes(damaged)
     return damaged
 
@@ -75,24 +74,12 @@ def test_rebuilding_again_and_again():
         assert kept_logs() == damaged
 
 
-def crc32c(data):
-    crc = 0xFFFFFFFF
-    for byte in data:
-        crc ^= byte
-        for _ in range(8):
-            crc = crc >> 1 ^ 0x82F63B78 * (crc & 1)
-    return crc ^ 0xFFFFFFFF
-
-
 # Leaves a damaged log with names as earlier versions saved them: a byte-order mark for each ???.
 def start_with_marked_names(intact):
     enter_new_project()
-    log, at = send_and_damage(intact, [lift(9)]).replace(b"???", BYTE_ORDER_MARK), 8192
-    for _ in intact:
-        end = at + 24 + struct.unpack_from("<Q", log, at + 8)[0]
-        struct.pack_into("<I", log, at + 16, crc32c(log[at + 24 : end]))
-        struct.pack_into("<I", log, at + 20, crc32c(log[at : at + 20]))
-        at = end
+    log = send_and_damage(intact, [lift(9)]).replace(b"???", BYTE_ORDER_MARK)
+    for start, end in list(batches_in(log))[: len(intact)]:
+        renew_checksums(log, start, end)
     LOG.write_bytes(log)
     shown = with_positions([line.replace(b"???", BYTE_ORDER_MARK) for line in intact])
     assert run("read", "site")[:2] == (3, shown)

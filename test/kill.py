@@ -3,18 +3,16 @@
 # it confirmed has to be there afterward, both before recovery and after it.
 import os
 import random
-import struct
 
+from log_file import LOG, marked_size
 from program import append_until_killed, input_file, output_of
 from samples import position_of, without_position
 
 
 # A kill may leave bytes past the mark, and `read` has to say so just then.
 def read_unrecovered():
-    with open("site/lifts.log", "rb") as file:
-        log = file.read()
-    marked_size = max(struct.unpack_from("<Q", log, slot + 8)[0] for slot in (0, 4096))
-    return output_of("read", "site", exit_code=4 if len(log) > marked_size else 0)
+    log = LOG.read_bytes()
+    return output_of("read", "site", exit_code=4 if len(log) > marked_size(log) else 0)
 
 
 rng = random.Random(1)

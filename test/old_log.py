@@ -3,6 +3,7 @@
 import os
 import pathlib
 
+from log_file import BLOCK_SIZE, LOG
 from program import output_of, run
 from samples import with_positions
 
@@ -16,7 +17,8 @@ BATCHES = (
     "020000000000000014000000000000004760acd45c60b4d9"
     "a103ad4212a1a0f81e00fde7d363640642233305"
 )
-OLD_LOG = b"".join(bytes.fromhex(mark).ljust(4096, b"\0") for mark in MARKS) + bytes.fromhex(BATCHES)
+MARK_BLOCKS = b"".join(bytes.fromhex(mark).ljust(BLOCK_SIZE, b"\0") for mark in MARKS)
+OLD_LOG = MARK_BLOCKS + bytes.fromhex(BATCHES)
 
 OLD_LIFTS = [
     b"Tower 1,2500,2027-01-06T08:30:00.000Z\n",
@@ -28,7 +30,7 @@ NEW_LIFT = b"Tower 1,#1,2500,2027-01-06T08:30:00.000Z\n"
 
 def test_it_keeps_its_positions_and_takes_numbered_lifts():
     os.mkdir("site")
-    pathlib.Path("site/lifts.log").write_bytes(OLD_LOG)
+    LOG.write_bytes(OLD_LOG)
     old, new = with_positions(OLD_LIFTS), b"4," + NEW_LIFT
     assert run("read", "site") == (0, old, b"")
     assert run("gaps", "site") == (0, b"", b"")

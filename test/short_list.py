@@ -1,13 +1,10 @@
 #!/usr/bin/env python3
 # Tests that the built program's `read` never passes off a short list as the whole record.
 import fcntl
-import os
 
+from log_file import FIRST_BATCH_OFFSET, LOG, overwrite
 from program import run, start_append
 from samples import lift, shown
-
-LOG = "site/lifts.log"
-MARKS_SIZE = 8192
 
 
 # No command may wait for another's lock.
@@ -15,33 +12,21 @@ def run_briefly(command, input=b""):
     return run(command, "site", input=input, timeout=60)
 
 
-def contents():
-    with open(LOG, "rb") as file:
-        return file.read()
-
-
-def overwrite(offset, data):
-    with open(LOG, "r+b") as file:
-        file.seek(offset)
-        file.write(data)
-
-
 # Makes a log of three confirmed lifts, and returns its marks from before the third.
 def start_log():
-    if os.path.exists(LOG):
-        os.remove(LOG)
+    LOG.unlink(missing_ok=True)
     assert run_briefly("append", lift(1) + lift(2)) == (0, shown(1, 2), b"")
-    earlier_marks = contents()[:MARKS_SIZE]
+    earlier_marks = LOG.read_bytes()[:FIRST_BATCH_OFFSET]
     assert run_briefly("append", lift(3)) == (0, shown(3, 3), b"")
     return earlier_marks
 
 
 def expect_short_list(last):
-    before = contents()
+    before = LOG.read_bytes()
     exit_code, output, errors = run_briefly("read")
     assert (exit_code, output) == (4, shown(1, last)), (exit_code, output, errors)
     assert b"lifts may be missing" in errors and b"run recover" in errors, errors
-    assert contents() == before
+    assert LOG.read_bytes() == before
 
 
 def expect_recovery_to_find_all():
@@ -57,7 +42,9 @@ def test_a_lost_mark():
 
 def test_a_damaged_mark():
     start_log()
-    overwrite(10, bytes([contents()[10] ^ 1]))  # A run's first batch is marked in the first slot.
+
+    # A run's first batch is marked in the first slot.
+    overwrite(10, bytes([LOG.read_bytes()[10] ^ 1]))
     expect_short_list(2)
     expect_recovery_to_find_all()
 
@@ -79,10 +66,10 @@ def test_work_in_progress():
     writer = start_append()
     writer.stdin.write(lift(4))
     assert writer.stdout.readline() == shown(4, 4)
-    overwrite(len(contents()), b"half a batch")
+    overwrite(len(LOG.read_bytes()), b"half a batch")
     assert run_briefly("read") == (0, shown(1, 4), b"")
 
-    marks = contents()[:MARKS_SIZE]
+    marks = LOG.read_bytes()[:FIRST_BATCH_OFFSET]
     overwrite(0, b"torn")
     expect_short_list(3)
     overwrite(0, marks)

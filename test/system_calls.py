@@ -5,16 +5,14 @@ import os
 import re
 import shutil
 import signal
-import struct
 import subprocess
 import time
 from dataclasses import dataclass
 
+from log_file import FIRST_BATCH_OFFSET, LOG, MARK_OFFSETS, decode_header, decode_mark, overwrite
 from program import PROGRAM, input_file, output_of, start_append
 from samples import without_position
 
-LOG = "site/lifts.log"
-FIRST_BATCH_OFFSET = 8192
 TRACED = "/^(p?write.*|f(data)?sync|ftruncate.*|rename.*)$"
 
 # What recovery does to a sound log, and to one that it has to copy.
@@ -54,9 +52,9 @@ def name_step(name, path, offset):
         return "rename"
     if path == "answers":
         return "answer"
-    if path == LOG and kind == "write":
+    if path == str(LOG) and kind == "write":
         return "batch" if offset >= FIRST_BATCH_OFFSET else "mark"
-    if path == LOG:
+    if path == str(LOG):
         return kind
     if path == "site":
         return f"{kind}_folder"
@@ -145,8 +143,8 @@ def expect_answers_follow_syncs(run):
             assert not (batch.failed or sync.failed or mark.failed), line
             assert mark.ended < answer.began, line
 
-            [lifts_before] = struct.unpack_from("<Q", batch.data)
-            end, lift_count = struct.unpack_from("<QQ", mark.data, 8)
+            lifts_before, _ = decode_header(batch.data)
+            end, lift_count = decode_mark(mark.data)
             assert end == batch.offset + len(batch.data), line
             assert lifts_before < int(position) <= lift_count, line
 
@@ -171,13 +169,12 @@ def test_the_order_of_a_commit(writers):
 
     # Recovery leaves the same mark in both slots, and the commits then take them in turn.
     slots = [c.offset for c in run.calls if c.step == "mark"]
-    assert sorted(slots[:2]) == [0, 4096]
-    assert slots[2:] == [n % 2 * 4096 for n in range(len(slots) - 2)]
+    assert sorted(slots[:2]) == MARK_OFFSETS
+    assert slots[2:] == [MARK_OFFSETS[n % 2] for n in range(len(slots) - 2)]
 
 
 def spoil_the_later_mark():
-    with open(LOG, "r+b") as file:
-        file.write(b"torn")
+    overwrite(MARK_OFFSETS[0], b"torn")
 
 
 def test_the_order_of_a_recovery():
