@@ -11,6 +11,7 @@ from samples import with_positions
 
 README = (pathlib.Path(__file__).resolve().parent.parent / "README.md").read_text(encoding="utf-8")
 STEPS = re.search(r"^### After damage\n.*?\n\n((?:    [^\n]*\n)+)", README, re.M | re.S)[1]
+CALLS = pathlib.Path("tmp/calls")  # has a line for each call of a stand-in
 BYTE_ORDER_MARK = b"\xef\xbb\xbf"
 
 
@@ -75,7 +76,7 @@ def test_rebuilding_again_and_again():
 
 
 # Leaves a damaged log with names as earlier versions saved them: a byte-order mark for each ???.
-def start_with_marked_names(intact):
+def start_with_byte_order_marks(intact):
     enter_new_project()
     log = send_and_damage(intact, [lift(9)]).replace(b"???", BYTE_ORDER_MARK)
     for start, end in list(batches_in(log))[: len(intact)]:
@@ -86,15 +87,15 @@ def start_with_marked_names(intact):
     return log
 
 
-def test_marked_names_join_the_plain_ones():
-    start_with_marked_names([b"???" + lift(1), lift(2), b"???" + lift(2), lift(3)])
+def test_names_with_byte_order_marks_join_the_plain_ones():
+    start_with_byte_order_marks([b"???" + lift(1), lift(2), b"???" + lift(2), lift(3)])
     assert shell(STEPS).exit_code == 0
     assert run("read", "site") == (0, with_positions([lift(1), lift(2), lift(3)]), b"")
 
 
-def test_marked_names_that_are_refused():
+def test_names_with_byte_order_marks_that_are_refused():
     conflict, nameless = lift(1).replace(b"2500", b"7"), lift(2).removeprefix(b"Tower 1")
-    damaged = start_with_marked_names([lift(1), b"???" + conflict, b"???" + nameless, lift(3)])
+    damaged = start_with_byte_order_marks([lift(1), b"???" + conflict, b"???" + nameless, lift(3)])
     exit_code, _, errors = shell(STEPS)
     assert exit_code != 0 and b"line 2: not saved" in errors and b"line 3: not saved" in errors
     assert LOG.read_bytes() == damaged
@@ -119,35 +120,54 @@ def start_among_earlier_folders():
     return intact
 
 
-# Has one call of a program exit with this code and do nothing. The other calls go through.
-def sabotage(program, call, exit_code):
+# Runs the steps with a stand-in for one of their programs. Its call with the number `failing_call`
+# exits with this code and does nothing, and the others go through.
+def run_steps_with_stand_in(program, failing_call=0, exit_code=0):
     real = PROGRAM if program == "main" else shutil.which(program)
     stand_in = pathlib.Path("tmp", program)
     stand_in.unlink(missing_ok=True)
     stand_in.write_text(f"""#!/bin/sh
-        echo >> tmp/calls
-        [ $(wc -l < tmp/calls) = {call} ] && exit {exit_code}
+        echo >> {CALLS}
+        [ $(wc -l < {CALLS}) = {failing_call} ] && exit {exit_code}
         exec '{real}' "$@"
     """)
     stand_in.chmod(0o755)
+    CALLS.touch()
+    return shell(f'PATH="$PWD/tmp:$PATH"\n{STEPS}')
 
 
-# Returns whether the steps made that many calls of the program.
-def test_a_failing_step(program, call, exit_code):
-    intact = start_among_earlier_folders()
-    earlier = every_file()
+def count_calls():
+    return CALLS.read_text().count("\n")
+
+
+# Nothing is lost, and no log that lacks an intact lift is left for the consoles to add to.
+def expect_nothing_lost(before, intact, is_finished):
+    earlier = dict(before)
     damaged = earlier.pop(LOG)
-    sabotage(program, call, exit_code)
-    steps_exit_code, _, errors = shell(f'PATH="$PWD/tmp:$PATH"\n{STEPS}')
-    calls = pathlib.Path("tmp/calls")
-    has_failed = calls.exists() and calls.stat().st_size >= call
-    assert (steps_exit_code != 0) == has_failed and errors, (program, call, steps_exit_code)
-
-    # Nothing is lost, and no log that lacks an intact lift is left for the consoles to add to.
     assert earlier.items() <= every_file().items() and damaged in every_file().values()
-    if not has_failed or (LOG.exists() and LOG.read_bytes() != damaged):
+    if is_finished or (LOG.exists() and LOG.read_bytes() != damaged):
         assert run("read", "site") == (0, with_positions(intact), b"")
-    return has_failed
+
+
+def test_a_failing_call(program, call, exit_code):
+    intact = start_among_earlier_folders()
+    before = every_file()
+    steps = run_steps_with_stand_in(program, call, exit_code)
+    assert count_calls() >= call and steps.exit_code != 0 and steps.errors, (program, call, steps)
+    expect_nothing_lost(before, intact, is_finished=False)
+
+
+# The steps are first run with no failure, to see how often they call the program.
+def test_each_call_of(program):
+    intact = start_among_earlier_folders()
+    before = every_file()
+    steps = run_steps_with_stand_in(program)
+    assert steps.exit_code == 0 and steps.errors, (program, steps)
+    expect_nothing_lost(before, intact, is_finished=True)
+
+    for call in range(1, count_calls() + 1):
+        for exit_code in (1, 2, 101):
+            test_a_failing_call(program, call, exit_code)
 
 
 def test_a_log_that_is_not_damaged(change, read_exit_code):
@@ -161,14 +181,11 @@ def test_a_log_that_is_not_damaged(change, read_exit_code):
 
 test_rebuilding_and_sending_again()
 test_rebuilding_again_and_again()
-test_marked_names_join_the_plain_ones()
-test_marked_names_that_are_refused()
+test_names_with_byte_order_marks_join_the_plain_ones()
+test_names_with_byte_order_marks_that_are_refused()
 
 for program in ["main", *filter(shutil.which, sorted(set(re.findall(r"[a-z]+", STEPS))))]:
-    for exit_code in (1, 2, 101):
-        call = 1
-        while test_a_failing_step(program, call, exit_code):
-            call += 1
+    test_each_call_of(program)
 
 test_a_log_that_is_not_damaged("true", 0)
 test_a_log_that_is_not_damaged("rm -r site", 2)
