@@ -36,11 +36,9 @@ None.
 ## Other rules that a user would notice
 
 ### Lines and options
-- A load is a weight in whole kilograms.
 - A crane's name is any text without a comma or a control character.
-- A lift's time is the console's own, in RFC 3339 with a zone. It's kept to the microsecond, shown in
-  UTC, and needn't be in order. A zone needs its minutes, as in +05:00 or +0500, so that a line that
-  was cut short is refused.
+- A lift's time is kept to the microsecond, shown in UTC, and needn't be in order. A zone needs its
+  minutes, as in +05:00 or +0500, so that a line that was cut short is refused.
 - Spaces around a field, or around the TIME of `--since`, are dropped. Those, and the spaces among a
   line's first byte-order marks, are ASCII's, tabs included. A byte-order mark after anything else is
   part of its field.
@@ -48,7 +46,6 @@ None.
 - If an option is given twice, only the last is read.
 
 ### Answers
-- With several writers, positions needn't follow the order of the input.
 - A lift whose caller heard nothing, because of a crash, may be in the log. If it has no number, look
   before you send it again.
 - Of copies that arrive together, the first to reach the batch is saved. With several writers, that
@@ -64,19 +61,14 @@ None.
 ### Failures
 - If a failed batch can't be cut off the file, its callers hear that their lifts "may have been
   saved", and recovery keeps all of that batch or none.
-- A blocked `append` refuses each line until its input ends.
 - `append` doesn't say "the log was removed or replaced" at its end if the file still has some name,
   or if the log was already blocked.
-- `append` doesn't see damage to an open log that leaves the size alone, and `read` can't reach the
-  lifts behind it.
-- Batches share disk blocks, so a power cut that spoiled a whole block could damage confirmed lifts.
 
 ### Opening and recovering a log
 - A second `append` or `recover` on a log that's open is refused at once, and doesn't wait. That
   holds even if it finds the file in another folder, by a hard link or a move.
 - `append` and `recover` refuse a `lifts.log` that's a symbolic link. Its folder may be one.
-- If recovery finds a whole batch after the mark, as it often does after a kill, or a mark that
-  can't be read, it copies the file. It then needs as much free space as the log takes, and
+- Recovery's copy, which it often makes after a kill, needs as much free space as the log takes, and
   `append` won't start without it.
 - After the mark, a broken batch is damage if a later one is seen behind it. Where its own header is
   good, any byte past its body shows that. Otherwise it takes an intact header, anywhere from there
@@ -84,5 +76,4 @@ None.
   torn batch's lifts happen to spell. With no such sign, all from the broken batch on is dropped.
 - If one mark can't be read, a broken batch just after the other is damage, even if it's the last.
   It may have been only an unfinished tail, but nothing shows which of the marks was the later.
-- After either of the double failures in README.md, the lost batch's positions are given out again.
 - A damaged log takes no more lifts, and `read` shows none from behind the damage.

@@ -6,24 +6,17 @@ import re
 import shutil
 
 from log_file import HEADER_SIZE, LOG, batches_in, renew_checksums
-from program import PROGRAM, enter_new_folder, run, shell
+from program import PROGRAM, run, shell
+from readme import blocks_under, enter_new_project
 from samples import with_positions
 
-README = (pathlib.Path(__file__).resolve().parent.parent / "README.md").read_text(encoding="utf-8")
-STEPS = re.search(r"^### After damage\n.*?\n\n((?:    [^\n]*\n)+)", README, re.M | re.S)[1]
+[STEPS] = blocks_under("### After damage")
 CALLS = pathlib.Path("tmp/calls")  # has a line for each call of a stand-in
 BYTE_ORDER_MARK = b"\xef\xbb\xbf"
 
 
 def lift(number):
     return b"Tower 1,#%d,2500,2027-01-06T08:30:00.%06dZ\n" % (number, number)
-
-
-# The steps call the program as tmp/main.
-def enter_new_project():
-    enter_new_folder()
-    os.mkdir("tmp")
-    os.symlink(PROGRAM, "tmp/main")
 
 
 def append_in_order(lines):
